@@ -10,3 +10,8 @@ pub fn interval(rate: Rate, discharged: Int, charged: Int) -> Interval {
 }
 
 pub fn settled_day() -> Day { Day { intervals: List.filled(288, interval(50, 1, 0)) } }
+
+// Returns a day that begins with these intervals, and has no data for the rest.
+pub fn day_with(first: [Interval]) -> Day {
+  Day { intervals: List.filled_by(288, at => first.get(at) else Interval {}) }
+}
