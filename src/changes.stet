@@ -4,7 +4,7 @@
 // their new prices, then their new readings, and then the other intervals are brought in. A cause's
 // effect is the difference between the rounded earnings on either side of its step. So the effects
 // add up with no cent left over, which they wouldn't if each were rounded by itself.
-import ./earnings { Direction, Earnings, exact_per_cent, worth }
+import ./earnings { Direction, Earnings, day_worth, exact_per_cent, nearest_cent, worth }
 import ./inputs { Day, Energy, Interval, Rate, intervals_per_day }
 
 pub type Cause = prices | meter | new_data
@@ -33,8 +33,67 @@ pub fn Revision.effect(self, cause: Cause) -> Effect {
   }
 }
 
+// What a cause did to one direction of one interval, before any rounding.
+spec fn exact_effect(was: Interval, now: Interval, cause: Cause, direction: Direction) -> Int {
+  had_earnings = was.price is not none and was.reading is not none
+  match cause {
+    :prices if had_earnings => (rate(now) - rate(was)) * sold(was, direction)
+    :meter if had_earnings => rate(now) * (sold(now, direction) - sold(was, direction))
+    :new_data if not had_earnings => rate(now) * sold(now, direction)
+    else => 0
+  }
+}
+
+spec fn rate(interval: Interval) -> Int {
+  if interval.price is some(price) { price.rate.units } else { 0 }
+}
+
+spec fn sold(interval: Interval, direction: Direction) -> Int {
+  reading = interval.reading else return 0
+  if direction is :discharging { reading.discharged } else { -reading.charged }
+}
+
+spec fn exact_day_effect(previous: Day, current: Day, cause: Cause, direction: Direction) -> Int {
+  range_list(0, intervals_per_day)
+    .sum(at => exact_effect(previous.intervals[at], current.intervals[at], cause, direction))
+}
+
 pub fn explain(previous: Day, current: Day) -> Revision {
   claim result.previous == earnings.of_day(previous) and result.current == earnings.of_day(current)
+
+  // Each cause is within a cent of its exact effect.
+  claim every cause: Cause, direction: Direction {
+    (
+      result.effect(cause).amount.part(direction).units * exact_per_cent
+        - exact_day_effect(previous, current, cause, direction)
+    ).abs() <= exact_per_cent
+  }
+
+  // Nothing, not even a cent of rounding, is blamed on what didn't change.
+  claim if every at in 0..intervals_per_day {
+    rate(previous.intervals[at]) == rate(current.intervals[at])
+  } {
+    result.prices.amount == Earnings {}
+  }
+
+  claim every direction: Direction {
+    if every at in 0..intervals_per_day {
+      sold(previous.intervals[at], direction) == sold(current.intervals[at], direction)
+    } {
+      result.meter.amount.part(direction) == 0
+    }
+  }
+
+  claim if every at in 0..intervals_per_day {
+    previous.intervals[at].is_complete() or not current.intervals[at].is_complete()
+  } {
+    result.new_data.amount == Earnings {}
+  }
+
+  // So a report may leave out a cause that changed no interval.
+  claim every cause: Cause {
+    if result.effect(cause).intervals == 0 { result.effect(cause).amount == Earnings {} }
+  }
 
   repriced = revise_complete(previous, at => Interval {
     price: current.intervals[at].price,
@@ -42,6 +101,10 @@ pub fn explain(previous: Day, current: Day) -> Revision {
   })
 
   remetered = revise_complete(previous, at => current.intervals[at])
+
+  proof step_explains(previous, current, :prices, previous, repriced)
+  proof step_explains(previous, current, :meter, repriced, remetered)
+  proof step_explains(previous, current, :new_data, remetered, current)
 
   before = earnings.of_day(previous)
   after_prices = earnings.of_day(repriced)
@@ -75,6 +138,10 @@ fn revise_complete(day: Day, revised: fn(Int) -> Interval) -> Day {
 }
 
 fn count_changed(previous: Day, current: Day, cause: Cause) -> Int {
+  claim if result == 0 {
+    every direction: Direction { is_idle(previous, current, cause, direction) }
+  }
+
   var count = 0
   for at in 0..intervals_per_day {
     if is_changed(previous.intervals[at], current.intervals[at], cause) { count += 1 }
@@ -96,6 +163,11 @@ fn is_changed(was: Interval, now: Interval, cause: Cause) -> Bool {
 
 // Returns the revision of several days together.
 pub fn total(revisions: [Revision]) -> Revision {
+  claim result.previous.discharging == revisions.sum(day => day.previous.discharging)
+  claim result.previous.charging == revisions.sum(day => day.previous.charging)
+  claim result.current.discharging == revisions.sum(day => day.current.discharging)
+  claim result.current.charging == revisions.sum(day => day.current.charging)
+
   var sum = Revision {
     previous: Earnings {},
     prices: Effect {},
@@ -119,4 +191,57 @@ pub fn total(revisions: [Revision]) -> Revision {
 
 fn Effect.plus(self, other: Effect) -> Effect {
   Effect { intervals: @intervals + other.intervals, amount: @amount.plus(other.amount) }
+}
+
+// If going from `start` to `end` has a cause's effect on each interval, it has it on the whole day.
+proof fn step_explains(previous: Day, current: Day, cause: Cause, start: Day, end: Day) {
+  require is_step(previous, current, cause, start, end)
+  claim every direction: Direction {
+    day_worth(end, direction) - day_worth(start, direction)
+      == exact_day_effect(previous, current, cause, direction)
+  }
+
+  claim every direction: Direction {
+    if is_idle(previous, current, cause, direction) {
+      day_worth(end, direction) == day_worth(start, direction)
+    }
+  }
+
+  step_so_far(previous, current, cause, start, end, :discharging, intervals_per_day)
+  step_so_far(previous, current, cause, start, end, :charging, intervals_per_day)
+}
+
+spec fn is_idle(previous: Day, current: Day, cause: Cause, direction: Direction) -> Bool {
+  every at in 0..intervals_per_day {
+    exact_effect(previous.intervals[at], current.intervals[at], cause, direction) == 0
+  }
+}
+
+spec fn is_step(previous: Day, current: Day, cause: Cause, start: Day, end: Day) -> Bool {
+  every at in 0..intervals_per_day {
+    every direction: Direction {
+      worth(end.intervals[at], direction) - worth(start.intervals[at], direction)
+        == exact_effect(previous.intervals[at], current.intervals[at], cause, direction)
+    }
+  }
+}
+
+proof fn step_so_far(
+  previous: Day,
+  current: Day,
+  cause: Cause,
+  start: Day,
+  end: Day,
+  direction: Direction,
+  count: Int,
+) {
+  require is_step(previous, current, cause, start, end), 0 <= count <= intervals_per_day
+  claim end.intervals[..count].sum(interval => worth(interval, direction))
+      - start.intervals[..count].sum(interval => worth(interval, direction))
+    == range_list(0, count)
+      .sum(at => exact_effect(previous.intervals[at], current.intervals[at], cause, direction))
+
+  if count > 0 {
+    step_so_far(previous, current, cause, start, end, direction, count - 1)
+  }
 }
