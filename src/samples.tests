@@ -1,4 +1,5 @@
 // Inputs that several modules' tests share.
+import time { Date }
 import ./inputs { Day, Interval, Price, Rate, Reading }
 
 // Returns a settled interval, in which the battery discharged and charged this many kWh.
@@ -15,3 +16,5 @@ pub fn settled_day() -> Day { Day { intervals: List.filled(288, interval(50, 1, 
 pub fn day_with(first: [Interval]) -> Day {
   Day { intervals: List.filled_by(288, at => first.get(at) else Interval {}) }
 }
+
+pub fn date(text: Str) -> Date { Date.parse(text) else panic("that's a date") }
