@@ -27,6 +27,19 @@ pub fn Day.empty() -> Day {
   Day { intervals: List.filled(intervals_per_day, Interval {}) }
 }
 
+pub fn Day.of(prices: PerInterval<Price?>, readings: PerInterval<Reading?>) -> Day {
+  claim every at, interval in result.intervals {
+    interval.price == prices[at] and interval.reading == readings[at]
+  }
+
+  Day {
+    intervals: List.filled_by(intervals_per_day, at => Interval {
+      price: prices[at],
+      reading: readings[at],
+    }),
+  }
+}
+
 pub fn Interval.is_complete(self) -> Bool { @price is not none and @reading is not none }
 
 // How many of a day's intervals keep it from being final, for each reason.

@@ -7,6 +7,9 @@ import ./inputs { intervals_per_day }
 const utc_offset = 10h
 pub const interval_length = 5m
 
+// The market settled on half-hour prices before this date, so five-minute ones would be wrong.
+pub const first_date = Date { year: 2021, month: 10, day: 1 }
+
 // An interval's position in its day, where 0 is the one that starts at midnight.
 pub type Slot = Int where 0 <= it < intervals_per_day
 

@@ -1,0 +1,72 @@
+// A market server and a metering server, for tests that run the whole command.
+import json
+import time
+import server/scenarios { FakeResponse, PeerRequest, Peers }
+
+// Each server's JSON, as a list of editions or readings for each market date.
+pub shared type Servers {
+  editions: Map<Text, List<Text>> = Map(),
+  readings: Map<Text, List<Text>> = Map(),
+}
+
+pub fn Servers.new() -> Servers { Servers {} }
+
+pub Servers is Peers {
+  fn respond(edit self, request: PeerRequest) -> FakeResponse {
+    match request.route {
+      ["GET", "regions", "SA1", "prices", date] if request.peer == "market" => {
+        expect request.header("authorization") is none
+        listing("editions", @editions.get(date) else [])
+      }
+      ["GET", "meters", "BAT1" | "BAT2", "readings"] if request.peer == "meter" => {
+        if request.header("authorization") != "Bearer placeholder" {
+          return FakeResponse { status: 401 }
+        }
+
+        from = time.parse(request.query["from"]) else panic("from is a timestamp")
+        expect time.parse(request.query["to"]) == from + 24h
+        expect "{time.time_of_day(from)}".starts_with("14:00")
+        listing("readings", @readings.get("{time.date(from + 10h)}") else [])
+      }
+      else => FakeResponse { status: 404 }
+    }
+  }
+}
+
+fn listing(name: Str, items: [Text]) -> FakeResponse {
+  FakeResponse { body: "\{\"{name}\": [{items.join(",")}]}" }
+}
+
+// What the clock shows this many minutes into a date, as YYYY-MM-DDTHH:MM:SS.
+fn clock_face(date: Str, minutes: Int) -> Text {
+  midnight = time.parse("{date}T00:00:00Z") else panic("that's a date")
+  time.format(midnight + 1m * minutes)[..19]
+}
+
+// Adds an edition, with one price for the five-minute intervals from `first` up to `end`.
+pub fn Servers.publish(edit self, date: Str, status: Str, first: Int, end: Int, price: Str) {
+  rows = List.filled_by(end - first, at => {
+    label = clock_face(date, (first + at + 1) * 5).replace("-", "/").replace("T", " ")
+    json.object().put("interval_end", label).raw("price", price).finish()
+  })
+
+  edit editions = @editions.get_or_insert(date, [])
+  number = editions.size + 1
+  editions.push(
+    json.object().put("edition", number).put("status", status).raw_list("prices", rows).finish()
+  )
+}
+
+// Replaces a date's readings with these, each of which is a half hour's kWh out and in.
+pub fn Servers.set_readings(edit self, date: Str, quality: Str, half_hours: [(Int, Int)]) {
+  @readings[date] = List.filled_by(
+    half_hours.size,
+    at => json.object()
+      .put("start", "{clock_face(date, at * 30 + 30)}+10:30")
+      .put("minutes", 30)
+      .put("export_kwh", half_hours[at].0)
+      .put("import_kwh", half_hours[at].1)
+      .put("quality", quality)
+      .finish(),
+  )
+}
