@@ -95,7 +95,7 @@ fn run(options: Options) {
   }
 
   days = fetch_days(servers, options.meter, dates)
-  entries = List.filled_by(dates.size, at => report.Entry.of(dates[at], days[at]))
+  entries = List.filled_by(dates.size, at => report.Entry.of(dates[at], none, days[at]))
   io.write_stdout(report.text(options.meter, entries)) catch e {
     fail Failure { problem: :output, message: "the report wasn't printed in full: {e}" }
   }

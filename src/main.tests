@@ -43,6 +43,17 @@ test "it prints each day's earnings, and why a day isn't final" {
         2027-03-01    0.000   0.000         0.00      0.00      0.00  not final: 288 prices missing, 288 readings missing
         Total        24.600  29.000     6,054.00    558.00  6,612.00  1 of 3 days final
 
+        Change since these days were last reported: +6,612.00
+
+        Day         Cause                Intervals  Discharging  Charging   Earnings  Status
+        2027-02-27  New data                   288    +6,000.00   +576.00  +6,576.00
+        2027-02-28  New data                     6       +54.00    -18.00     +36.00
+        Total       Previously reported                    0.00      0.00       0.00
+                    Price changes                0         0.00      0.00       0.00
+                    Meter changes                0         0.00      0.00       0.00
+                    New data                   294    +6,054.00   +558.00  +6,612.00
+                    This report                        6,054.00    558.00   6,612.00
+
         """,
     }
   })
