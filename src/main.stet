@@ -1,4 +1,4 @@
-// battery-revenue --meter ID --from DATE [--to DATE]
+// battery-revenue --meter ID --from DATE [--to DATE] [--data FOLDER] [--dry-run]
 //
 // MARKET_URL and METER_URL say where the two servers are. METER_TOKEN is sent to the metering
 // server, if it's set.
@@ -15,24 +15,37 @@ import ./market
 import ./market_time
 import ./meter { MeterId }
 import ./report
+import ./saved
+
+// A revision is never saved as reported until the report has been printed in full.
+claim before saved.save(_, _, _) { io.write_stdout returned _ }
+claim never uses files except [files.read, saved.lock, saved.save]
 
 const days_fetched_at_once = 4
 
-// Prints a battery's daily earnings. Set MARKET_URL and METER_URL to the two servers' addresses.
+// Prints a battery's daily earnings, and why they've changed since the last report. Set MARKET_URL
+// and METER_URL to the two servers' addresses.
 data Options {
-  meter: MeterId,  // the site's meter
-  from: Date,      // the first day, as YYYY-MM-DD
-  to: Date?,       // the last day (default: today)
+  meter: MeterId,     // the site's meter
+  from: Date,         // the first day, as YYYY-MM-DD
+  to: Date?,          // the last day (default: today)
+  folder: cli.File?,  // where each report's inputs are saved (default: data)
+  is_dry_run: Bool,   // print the report, but don't save its inputs
 }
 
 Options is cli.Cli {
-  meter as "--meter ID", from as "--from DATE", to as "--to DATE"
+  meter as "--meter ID"
+  from as "--from DATE"
+  to as "--to DATE"
+  folder as "--data FOLDER"
+  is_dry_run as "--dry-run"
 }
 
 table Problem | exit_code: u8 {
   server      | 1
   usage       | 2
   output      | 3
+  storage     | 4
 }
 
 data Failure { problem: Problem, message: LogLine }
@@ -89,15 +102,44 @@ fn fetch_days(servers: Servers, meter_id: MeterId, dates: [Date]) -> List<Day> {
 }
 
 fn run(options: Options) {
+  claim if options.is_dry_run { saved.save never called and saved.lock never called }
+
   today = market_time.date_at(Clock.now())
   (dates, servers) = (dates_to_report(options, today), configured_servers()) catch e {
     fail Failure { problem: :usage, message: "{e}" }
   }
 
-  days = fetch_days(servers, options.meter, dates)
-  entries = List.filled_by(dates.size, at => report.Entry.of(dates[at], none, days[at]))
+  // The lock is held while fetching too, or a slow run could save older inputs over newer ones.
+  folder: Path = options.folder?.path() else "data"
+  _lock = if options.is_dry_run {
+    none
+  } else {
+    saved.lock(folder) catch e {
+      fail Failure { problem: :storage, message: "can't lock the saved inputs: {e}" }
+    }
+  }
+
+  var history = saved.load(folder, options.meter) catch e {
+    fail Failure { problem: :storage, message: "can't read the saved inputs: {e}" }
+  }
+
+  var entries = List<report.Entry>()
+  for at, day in take fetch_days(servers, options.meter, dates) {
+    entries.push(report.Entry.of(dates[at], history.days.get(dates[at]), day))
+    history.days[dates[at]] = saved.Reported { on: today, day }
+  }
+
   io.write_stdout(report.text(options.meter, entries)) catch e {
     fail Failure { problem: :output, message: "the report wasn't printed in full: {e}" }
+  }
+
+  if options.is_dry_run { return }
+
+  saved.save(folder, options.meter, history) catch e {
+    fail Failure {
+      problem: :storage,
+      message: "can't save the inputs, so the next report may repeat these changes: {e}",
+    }
   }
 }
 

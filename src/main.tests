@@ -1,6 +1,7 @@
 // These tests run the real main against fake servers. Each begins on 2027-03-01 at 09:00 UTC.
 import server/scenarios {
-  Behavior, CommandResult, Peers, peer_address, run_command, set_peer, set_peer_behavior,
+  Behavior, CommandResult, Peers, peer_address, read_file_bytes, run_command, set_peer,
+  set_peer_behavior, wait, write_file,
 }
 import ./fake_servers
 
@@ -56,6 +57,84 @@ test "it prints each day's earnings, and why a day isn't final" {
 
         """,
     }
+  })
+}
+
+// February 27 gets a correction and new readings, and February 28 gets a second reading.
+fn publish_revisions() {
+  Peers.publish("2027-02-27", "final", 282, 288, "300")
+  var half_hours = one_cycle()
+  half_hours[47] = (900, 100)
+  Peers.set_readings("2027-02-27", "actual", half_hours)
+  Peers.set_readings("2027-02-28", "actual", [(600, 200), (0, 1000)])
+}
+
+fn changes_in(run: CommandResult) -> Text {
+  expect run.exit_code == 0 and run.stderr == ""
+  run.stdout.cut_text("last reported: ").1 else panic("every report has its changes")
+}
+
+// The net change that a report gives.
+fn net_change(arguments: Str) -> Text { changes_in(run_command(arguments)).lines()[0] }
+
+test "a report weeks later explains each change, and the next has none" {
+  with_servers(() => {
+    publish_first_data()
+    expect net_change(three_days) == "+6,612.00"
+
+    wait(24h * 21)
+    publish_revisions()
+    expect changes_in(run_command("{three_days} --to 2027-02-28")) == """
+      -100.00
+
+      Day         Cause                 Intervals  Discharging  Charging  Earnings  Status
+      2027-02-27  Report of 2027-03-01                6,000.00    576.00  6,576.00  final
+                  Price changes                 6       +50.00      0.00    +50.00
+                  Meter changes                 6       -30.00    -30.00    -60.00
+                  This report                         6,020.00    546.00  6,566.00  final
+      2027-02-28  Report of 2027-03-01                   54.00    -18.00     36.00  not final
+                  New data                      6         0.00    -90.00    -90.00
+                  This report                            54.00   -108.00    -54.00  not final
+      Total       Previously reported                 6,054.00    558.00  6,612.00
+                  Price changes                 6       +50.00      0.00    +50.00
+                  Meter changes                 6       -30.00    -30.00    -60.00
+                  New data                      6         0.00    -90.00    -90.00
+                  This report                         6,074.00    438.00  6,512.00
+
+      """
+    expect net_change(three_days) == "0.00"
+  })
+}
+
+test "a day that a report leaves out keeps its changes for a later one" {
+  with_servers(() => {
+    publish_first_data()
+    _ = net_change(three_days)
+    publish_revisions()
+    expect net_change("--meter BAT1 --from 2027-02-28") == "-90.00"
+    expect net_change(three_days) == "-10.00"
+  })
+}
+
+test "a dry run, another meter and another folder leave the saved inputs alone" {
+  with_servers(() => {
+    publish_first_data()
+    expect net_change("{three_days} --dry-run") == "+6,612.00"
+    expect net_change(three_days) == "+6,612.00"
+    publish_revisions()
+    expect net_change("{three_days} --dry-run") == "-100.00"
+    expect net_change("--meter BAT2 --from 2027-02-27") == "+6,512.00"
+    expect net_change("{three_days} --data elsewhere/inputs") == "+6,512.00"
+    expect net_change(three_days) == "-100.00"
+  })
+}
+
+test "a damaged file is reported, and isn't replaced" {
+  with_servers(() => {
+    _ = net_change(three_days)
+    write_file("data/BAT1.inputs", "junk")
+    expect_failure(three_days, 4, "is damaged")
+    expect read_file_bytes("data/BAT1.inputs") == "junk".bytes
   })
 }
 

@@ -4,11 +4,9 @@ import unicode
 import ./changes { Cause, Revision }
 import ./earnings { Dollars, Earnings }
 import ./inputs { Day, Energy, Reading, Status, units_per_wh }
+import ./saved { Reported }
 
 type Mwh = Decimal(3)
-
-// A day's inputs, as they were in an earlier report.
-pub data Reported { on: Date, day: Day }
 
 // All that a report says about one day. `earlier` is none if no report has had this day.
 pub data Entry {

@@ -1,0 +1,47 @@
+// The inputs of earlier reports. Each meter has one file, which is only ever replaced whole.
+import bytes { Bytes }
+import error
+import io
+import sha256
+import time { Date }
+import ./inputs { Day }
+import ./meter { MeterId }
+
+// A day's inputs, as they were in the last report that had it.
+pub data Reported { on: Date, day: Day }
+
+pub data History { days: Map<Date, Reported> = Map() }
+
+History is Bytes { is_saved = true }
+
+// The file begins with a hash of the rest. Otherwise damage could pass for a revision.
+const hash_size = 32
+
+fn file(folder: Path, meter: MeterId) -> Path { "{folder}/{meter}.inputs" }
+
+// Waits for any other run that's going to save in this folder.
+pub fn lock(folder: Path) -> io.Lock {
+  io.make_folders(folder)
+  io.lock("{folder}/")
+}
+
+pub fn load(folder: Path, meter: MeterId) -> History {
+  path = file(folder, meter)
+  contents = io.read(path) catch io.Error { reason: :missing, .. } { return History {} }
+  decode(contents) else fail error.other("{path} is damaged, or is from a newer version")
+}
+
+pub fn save(folder: Path, meter: MeterId, history: History) {
+  io.save(file(folder, meter), encode(history))
+}
+
+fn encode(history: History) -> List<u8> {
+  body = bytes.encode(history)
+  concat([sha256.sha256(body), body])
+}
+
+fn decode(contents: [u8]) -> History? {
+  hash = try contents.slice(0, hash_size)
+  body = contents[hash_size..]
+  if hash == sha256.sha256(body) { bytes.try_decode<History>(body) } else { none }
+}
