@@ -1,7 +1,8 @@
 // These tests run the real main against fake servers. Each begins on 2027-03-01 at 09:00 UTC.
+import tasks
 import server/scenarios {
-  Behavior, CommandResult, Peers, peer_address, read_file_bytes, run_command, set_peer,
-  set_peer_behavior, wait, write_file,
+  check_all_or_nothing, check_concurrent, start_command, Behavior, CommandResult, Peers,
+  peer_address, read_file_bytes, run_command, set_peer, set_peer_behavior, wait, write_file,
 }
 import ./fake_servers
 
@@ -176,5 +177,69 @@ test "a wrong meter or token is an error" {
   with_servers(() => {
     expect_failure("--meter OTHER --from 2027-03-01", 1, "404")
     expect_failure("METER_TOKEN=wrong {three_days}", 1, "401")
+  })
+}
+
+// ## Failures, and runs at the same time
+
+const one_day = "--meter BAT1 --from 2027-02-28 --to 2027-02-28"
+
+// Runs a scene in which February 28 has been reported, and has lost $90 since.
+fn with_unreported_change(scene: fn()) {
+  with_servers(() => {
+    publish_first_data()
+    _ = net_change(one_day)
+    publish_revisions()
+    scene()
+  })
+}
+
+test "a change that couldn't be printed is kept for the next report" {
+  with_unreported_change(() => {
+    process = start_command(one_day)
+    process.close_output()
+    expect process.wait_for_exit(1m) == 3
+    expect net_change(one_day) == "-90.00"
+  })
+}
+
+test "a server that fails for one day leaves every day's saved inputs alone" {
+  with_unreported_change(() => {
+    saved_before = read_file_bytes("data/BAT1.inputs")
+    failing = Behavior { path: "/regions/SA1/prices/2027-03-01", response: :status(500) }
+    set_peer_behavior("market", failing)
+    expect_failure(three_days, 1, "can't get the prices for 2027-03-01")
+    expect read_file_bytes("data/BAT1.inputs") == saved_before
+  })
+}
+
+test "whatever fails, a change is printed before it's forgotten" {
+  set_time_limit(120s)
+  with_unreported_change(() => {
+    whole_report = run_command("{one_day} --dry-run").stdout
+    troubled = simulate(() => run_command(one_day))
+    next = run_command(one_day)
+    if next.stdout == whole_report {
+      expect troubled.exit_code != 0
+    } else {
+      expect troubled.stdout == whole_report and changes_in(next).starts_with("0.00\n")
+    }
+  })
+}
+
+test "whatever fails, the saved inputs are the old ones or the new ones" {
+  set_time_limit(120s)
+  with_unreported_change(() => check_all_or_nothing(one_day, reads: ["{one_day} --dry-run"]))
+}
+
+test "two runs at once act as if one ran after the other" {
+  set_time_limit(120s)
+  other = each(one_day, "{one_day} --dry-run", "--meter BAT1 --from 2027-03-01")
+  with_unreported_change(() => check_concurrent(one_day, other))
+}
+
+test "of several runs at once, just one reports the change" {
+  with_unreported_change(() => {
+    expect tasks.map_index(3, _ => net_change(one_day)).sorted() == ["-90.00", "0.00", "0.00"]
   })
 }
