@@ -1,0 +1,221 @@
+#!/usr/bin/env python3
+# Runs the built program twice over real HTTP, on every day from October 2021 to the end of 2026,
+# with random data that's revised in between. Both reports are compared with a plain model.
+import datetime as dt
+import http.server
+import json
+import os
+import random
+import re
+import subprocess
+import threading
+import urllib.parse
+from fractions import Fraction
+
+MARKET = dt.timezone(dt.timedelta(hours=10))
+FIRST, LAST = dt.date(2021, 10, 1), dt.date(2026, 12, 31)
+DATES = [FIRST + dt.timedelta(days=n) for n in range((LAST - FIRST).days + 1)]
+CAUSES = ["Price changes", "Meter changes", "New data"]
+
+
+# ## The data. Prices are in 100,000ths of a dollar per MWh, and energy is in Wh.
+
+def random_edition(rng, number, slots):
+    prices = {slot: rng.randint(-1000_00000, 20000_00000) for slot in slots}
+    return number, rng.choice(["provisional", "final", "final"]), prices
+
+
+def random_readings(rng, half_hour, qualities):
+    minutes = rng.choice([5, 15, 30])
+    return [(start, minutes, rng.randrange(10**7), rng.randrange(10**7), rng.choice(qualities))
+            for start in range(half_hour * 30, half_hour * 30 + 30, minutes)]
+
+
+def first_data(rng):
+    editions = [random_edition(rng, 1, range(rng.choice([0, 100, 287, 288, 288, 288])))]
+    qualities = rng.choice([["actual"], ["actual"], ["actual", "estimated", "substituted"]])
+    half_hours = range(rng.choice([0, 30, 48, 48, 48]))
+    return editions, {half_hour: random_readings(rng, half_hour, qualities) for half_hour in half_hours}
+
+
+def revised(rng, editions, readings):
+    editions = [] if rng.random() < 0.05 else list(editions)
+    for number in range(2, 2 + rng.randrange(3)):
+        editions.append(random_edition(rng, number, rng.sample(range(288), rng.choice([1, 40, 288]))))
+    rng.shuffle(editions)
+
+    readings = dict(readings)
+    for half_hour in rng.sample(range(48), rng.choice([0, 1, 48])):
+        readings[half_hour] = [] if rng.random() < 0.01 else random_readings(rng, half_hour, ["actual"])
+    return editions, readings
+
+
+# ## The servers
+
+def market_time(date, minutes):
+    return dt.datetime.combine(date, dt.time(), MARKET) + dt.timedelta(minutes=minutes)
+
+
+def adelaide_label(moment):
+    def first_sunday(month):  # The clocks change at 02:00 standard time.
+        first = dt.date(moment.year, month, 1)
+        return market_time(first + dt.timedelta(days=6 - first.weekday()), 150)
+
+    is_winter = first_sunday(4) <= moment < first_sunday(10)
+    return moment.astimezone(dt.timezone(dt.timedelta(hours=9.5 if is_winter else 10.5))).isoformat()
+
+
+def editions_reply(date):
+    def label(slot):
+        return market_time(date, slot * 5 + 5).strftime("%Y/%m/%d %H:%M:%S")
+
+    return {"editions": [
+        {"edition": number, "status": status,
+         "prices": [{"interval_end": label(slot), "price": price / 10**5} for slot, price in prices.items()]}
+        for number, status, prices in served[date][0]]}
+
+
+def readings_reply(date):
+    return {"readings": [
+        {"start": adelaide_label(market_time(date, start)), "minutes": minutes,
+         "export_kwh": out / 1000, "import_kwh": into / 1000, "quality": quality}
+        for rows in served[date][1].values() for start, minutes, out, into, quality in rows]}
+
+
+class Servers(http.server.BaseHTTPRequestHandler):
+    protocol_version = "HTTP/1.1"
+    disable_nagle_algorithm = True
+
+    def do_GET(self):
+        url = urllib.parse.urlparse(self.path)
+        if url.path == "/meters/BAT1/readings":
+            # A market day ends at 14:00 UTC on its own date.
+            reply = readings_reply(dt.date.fromisoformat(urllib.parse.parse_qs(url.query)["to"][0][:10]))
+        else:
+            reply = editions_reply(dt.date.fromisoformat(url.path.removeprefix("/regions/SA1/prices/")))
+        body = json.dumps(reply).encode()
+        self.send_response(200)
+        self.send_header("Content-Length", str(len(body)))
+        self.end_headers()
+        self.wfile.write(body)
+
+    def log_message(self, *_):
+        pass
+
+
+# ## The model. It holds power, in Wh an hour, and sales are positive.
+
+def model_day(editions, readings):
+    prices, power, is_settled = {}, {}, {}
+    for _, status, published in sorted(editions):
+        for slot, price in published.items():
+            prices[slot], is_settled["price", slot] = price, status == "final"
+    for rows in readings.values():
+        for start, minutes, out, into, quality in rows:
+            for slot in range(start // 5, (start + minutes) // 5):
+                power[slot] = (out * 60 // minutes, -into * 60 // minutes)
+                is_settled["reading", slot] = quality == "actual"
+    return prices, power, sum(is_settled.values()) == 2 * 288
+
+
+def dollars(products):  # Each is a price times a power, which lasts for a twelfth of an hour.
+    return Fraction(sum(products), 10**5 * 10**6 * 12)
+
+
+def model_earnings(prices, power, _):
+    exact = [dollars(prices[slot] * power[slot][way] for slot in prices.keys() & power.keys()) for way in (0, 1)]
+    return [Fraction(int(amount * 100 + Fraction(1 if amount > 0 else -1, 2)), 100) for amount in exact]
+
+
+def model_causes(was, now):
+    (old_price, old_power, _), (new_price, new_power, _) = was, now
+    had, has = old_price.keys() & old_power.keys(), new_price.keys() & new_power.keys()
+    changed = [
+        [slot for slot in had if new_price.get(slot) != old_price[slot]],
+        [slot for slot in had if new_power.get(slot) != old_power[slot]],
+        has - had,
+    ]
+    effects = [
+        lambda slot, way: (new_price.get(slot, 0) - old_price[slot]) * old_power[slot][way],
+        lambda slot, way: new_price.get(slot, 0) * (new_power.get(slot, (0, 0))[way] - old_power[slot][way]),
+        lambda slot, way: new_price[slot] * new_power[slot][way],
+    ]
+    return {cause: (len(slots), [dollars(effect(slot, way) for slot in slots) for way in (0, 1)])
+            for cause, slots, effect in zip(CAUSES, changed, effects) if slots}
+
+
+# ## Comparing a report with the model
+
+def number(cell):
+    return Fraction(cell.replace(",", ""))
+
+
+def amounts(cells):
+    discharging, charging, net = map(number, cells[:3])
+    assert discharging + charging == net, cells
+    return [discharging, charging]
+
+
+def add_up(pairs):
+    return [sum(pair[way] for pair in pairs) for way in (0, 1)]
+
+
+def blocks_of(table):
+    blocks = {}
+    for line in table.splitlines()[1:]:
+        title, label, *cells = re.split(r"  +", line)
+        if title:
+            block = blocks[title] = {}
+        block[label] = cells
+    return blocks
+
+
+def check_report(text, previous, current):
+    _, earnings_table, headline, changes_table = text.split("\n\n")
+    rows = [re.split(r"  +", line) for line in earnings_table.splitlines()[1:]]
+    assert [row[0] for row in rows] == [str(date) for date in DATES] + ["Total"]
+    blocks = blocks_of(changes_table)
+    before = [model_earnings(*day) for day in previous]
+    after = [model_earnings(*day) for day in current]
+
+    for row, was, now, earned_before, earned in zip(rows, previous, current, before, after):
+        assert amounts(row[3:]) == earned and (row[6] == "final") == now[2], row
+        for way in (0, 1):
+            mwh = Fraction(abs(sum(power[way] for power in now[1].values())), 12 * 10**6)
+            assert abs(number(row[1 + way]) - mwh) <= Fraction(1, 2000), row
+
+        shown = {label: cells for label, cells in blocks.get(row[0], {}).items() if label in CAUSES}
+        expected = model_causes(was, now)
+        assert shown.keys() == expected.keys(), row
+        for cause, (count, exact) in expected.items():
+            assert number(shown[cause][0]) == count, row
+            assert all(abs(a - b) <= Fraction(1, 100) for a, b in zip(amounts(shown[cause][1:]), exact)), row
+        assert add_up([earned_before] + [amounts(cells[1:]) for cells in shown.values()]) == earned, row
+
+    total = blocks.pop("Total")
+    assert amounts(total["Previously reported"]) == add_up(before)
+    assert amounts(total["This report"]) == amounts(rows[-1][3:]) == add_up(after)
+    assert number(headline.split(": ")[1]) == sum(add_up(after)) - sum(add_up(before))
+    for cause in CAUSES:
+        parts = [amounts(block[cause][1:]) for block in blocks.values() if cause in block]
+        assert amounts(total[cause][1:]) == add_up(parts), cause
+
+
+def run_report():
+    url = f"http://127.0.0.1:{server.server_port}"
+    command = [os.environ["PROGRAM"], "--meter", "BAT1", "--from", str(FIRST), "--to", str(LAST)]
+    variables = {**os.environ, "MARKET_URL": url, "METER_URL": url}
+    return subprocess.run(command, env=variables, check=True, stdout=subprocess.PIPE, text=True).stdout
+
+
+http.server.ThreadingHTTPServer.request_queue_size = 64
+server = http.server.ThreadingHTTPServer(("127.0.0.1", int(os.environ["PORT"])), Servers)
+threading.Thread(target=server.serve_forever, daemon=True).start()
+rng = random.Random(1)
+
+served = {date: first_data(rng) for date in DATES}
+first = [model_day(*served[date]) for date in DATES]
+check_report(run_report(), [({}, {}, False)] * len(DATES), first)
+
+served = {date: revised(rng, *served[date]) for date in DATES}
+check_report(run_report(), first, [model_day(*served[date]) for date in DATES])
