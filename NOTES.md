@@ -17,3 +17,16 @@ The spec is a brief, so each of these was decided here. The owner should confirm
 4. A day is final only when every interval has both a final price and an actual reading.
 5. Energy is paid at the latest price for the time when it flowed, and none is lost or counted twice.
 6. No revision goes unseen: the saved inputs are replaced only after the report that explains them has been printed, and never in part.
+
+## Other rules
+- An interval earns nothing until it has both a price and a reading. Provisional prices and estimates count. The MWh columns include energy that has no price yet.
+- Charging and discharging are each rounded once a day, with half a cent going away from zero. Earnings and totals are sums of those rounded amounts.
+- A later provisional edition replaces a final price, and its day stops being final.
+- A substituted reading isn't actual, and the report counts it as estimated.
+- The table of changes lists a day if any of its intervals changed, even when the amounts cancel, or if it became or stopped being final. Confirming a price or an estimate at the same value isn't a change.
+- If any request fails, even with a 404, nothing is printed or saved. A request gets up to four attempts of 10 s, where trying again may help.
+- A reply is refused if it has a time outside the day that was asked for, two prices for an interval in one edition, readings that overlap, or a reading that doesn't start on a multiple of its length.
+- A damaged file of saved inputs stops the run, and is never replaced. Removing it makes everything new data.
+- A run that's stopped between printing and saving leaves the next report to explain the same changes again.
+- Runs that save in the same folder take turns.
+- A meter's id is letters, digits, - and _.
