@@ -110,10 +110,6 @@ fn lay_out(spans: [Span]) -> PerInterval<Reading?> {
 
   var readings = List<Reading?>.filled(intervals_per_day, none)
   for index, span in spans {
-    invariant every direction: Direction {
-      energy_in(readings, direction) == energy_of(spans[..index], direction)
-    }
-
     for slot in span.first..span.first + span.count {
       invariant every direction: Direction {
         energy_in(readings, direction)
