@@ -35,13 +35,17 @@ pub fn Revision.effect(self, cause: Cause) -> Effect {
 
 // What a cause did to one direction of one interval, before any rounding.
 spec fn exact_effect(was: Interval, now: Interval, cause: Cause, direction: Direction) -> Int {
-  had_earnings = was.price is not none and was.reading is not none
+  had_earnings = has_earnings(was)
   match cause {
     :prices if had_earnings => (rate(now) - rate(was)) * sold(was, direction)
     :meter if had_earnings => rate(now) * (sold(now, direction) - sold(was, direction))
     :new_data if not had_earnings => rate(now) * sold(now, direction)
     else => 0
   }
+}
+
+spec fn has_earnings(interval: Interval) -> Bool {
+  interval.price is not none and interval.reading is not none
 }
 
 spec fn rate(interval: Interval) -> Int {
@@ -85,7 +89,7 @@ pub fn explain(previous: Day, current: Day) -> Revision {
   }
 
   claim if every at in 0..intervals_per_day {
-    previous.intervals[at].is_complete() or not current.intervals[at].is_complete()
+    has_earnings(previous.intervals[at]) or not has_earnings(current.intervals[at])
   } {
     result.new_data.amount == Earnings {}
   }
