@@ -70,3 +70,9 @@ pub fn Servers.set_readings(edit self, date: Str, quality: Str, half_hours: [(In
       .finish(),
   )
 }
+
+// Both servers forget all that they had for a date.
+pub fn Servers.withdraw(edit self, date: Str) {
+  @editions[date] = []
+  @readings[date] = []
+}

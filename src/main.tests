@@ -117,6 +117,79 @@ test "a day that a report leaves out keeps its changes for a later one" {
   })
 }
 
+const settled_day = "--meter BAT1 --from 2027-02-27 --to 2027-02-27"
+
+// The rows that a report has for February 27 in its table of changes, without their padding.
+fn settled_day_changes() -> List<Text> {
+  rows = changes_in(run_command(settled_day)).lines()[3..]
+  total = rows.find_where(row => row.starts_with("Total")) else panic("every table has a total")
+  rows[..total].map(row => row.words().list().join(" "))
+}
+
+test "a day whose data has all been withdrawn is explained once, and is new when it comes back" {
+  with_servers(() => {
+    publish_first_data()
+    _ = net_change(settled_day)
+
+    Peers.withdraw("2027-02-27")
+    expect net_change(settled_day) == "-6,576.00"
+    expect settled_day_changes() == []
+
+    publish_first_data()
+    expect settled_day_changes() == [
+      "2027-02-27 Report of 2027-03-01 0.00 0.00 0.00 not final",
+      "New data 288 +6,000.00 +576.00 +6,576.00",
+      "This report 6,000.00 576.00 6,576.00 final",
+    ]
+  })
+}
+
+test "a day that stops being final is listed once" {
+  with_servers(() => {
+    publish_first_data()
+    _ = net_change(settled_day)
+
+    Peers.publish("2027-02-27", "provisional", 0, 1, "-20")
+    expect settled_day_changes() == [
+      "2027-02-27 Report of 2027-03-01 6,000.00 576.00 6,576.00 final",
+      "This report 6,000.00 576.00 6,576.00 not final",
+    ]
+    expect settled_day_changes() == []
+  })
+}
+
+test "a change is dated from the last report that had its day, even one that found no change" {
+  with_servers(() => {
+    publish_first_data()
+    _ = net_change(settled_day)
+    wait(24h)
+    expect net_change(settled_day) == "0.00"
+
+    wait(24h)
+    _ = net_change("{settled_day} --dry-run")
+    _ = net_change("--meter BAT1 --from 2027-02-28")
+    publish_revisions()
+    expect settled_day_changes()[0].starts_with("2027-02-27 Report of 2027-03-02 ")
+  })
+}
+
+test "today begins at 14:00 UTC, for the last day, the limit on dates and a report's own date" {
+  with_servers(() => {
+    publish_first_data()
+    wait(4h + 59m)
+    expect run_command(three_days).stdout.contains("1 of 3 days final")
+    expect_failure("--meter BAT1 --from 2027-03-02", 2, "which is 2027-03-01 in market time")
+
+    wait(each(1m, 9h))
+    expect run_command(three_days).stdout.contains("1 of 4 days final")
+    expect net_change("--meter BAT1 --from 2027-03-02 --to 2027-03-02") == "0.00"
+    expect_failure("{three_days} --to 2027-03-03", 2, "which is 2027-03-02 in market time")
+
+    publish_revisions()
+    expect settled_day_changes()[0].starts_with("2027-02-27 Report of 2027-03-02 ")
+  })
+}
+
 test "a dry run, another meter and another folder leave the saved inputs alone" {
   with_servers(() => {
     publish_first_data()
