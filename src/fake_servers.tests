@@ -59,16 +59,29 @@ pub fn Servers.publish(edit self, date: Str, status: Str, first: Int, end: Int, 
 
 // Replaces a date's readings with these, each of which is a half hour's kWh out and in.
 pub fn Servers.set_readings(edit self, date: Str, quality: Str, half_hours: [(Int, Int)]) {
-  @readings[date] = List.filled_by(
-    half_hours.size,
-    at => json.object()
-      .put("start", "{clock_face(date, at * 30 + 30)}+10:30")
-      .put("minutes", 30)
-      .put("export_kwh", half_hours[at].0)
-      .put("import_kwh", half_hours[at].1)
-      .put("quality", quality)
-      .finish(),
-  )
+  @readings[date] = []
+  @add_readings(date, quality, 0, half_hours)
+}
+
+// Adds readings to a date's, from its half hour number `first` on.
+pub fn Servers.add_readings(
+  edit self,
+  date: Str,
+  quality: Str,
+  first: Int,
+  half_hours: [(Int, Int)],
+) {
+  for at, (out, into) in half_hours {
+    @readings.get_or_insert(date, []).push(
+      json.object()
+        .put("start", "{clock_face(date, (first + at) * 30 + 30)}+10:30")
+        .put("minutes", 30)
+        .put("export_kwh", out)
+        .put("import_kwh", into)
+        .put("quality", quality)
+        .finish()
+    )
+  }
 }
 
 // Both servers forget all that they had for a date.
@@ -76,3 +89,5 @@ pub fn Servers.withdraw(edit self, date: Str) {
   @editions[date] = []
   @readings[date] = []
 }
+
+pub fn Servers.replace_with(edit self, take other: Servers) { self = other }

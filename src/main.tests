@@ -5,6 +5,7 @@ import server/scenarios {
   peer_address, read_file_bytes, run_command, set_peer, set_peer_behavior, wait, write_file,
 }
 import ./fake_servers
+import ./model { Model, Round }
 
 with scenarios
 with Peers = fake_servers.Servers.new()
@@ -119,11 +120,13 @@ test "a day that a report leaves out keeps its changes for a later one" {
 
 const settled_day = "--meter BAT1 --from 2027-02-27 --to 2027-02-27"
 
+fn unpadded(line: Str) -> Text { line.words().list().join(" ") }
+
 // The rows that a report has for February 27 in its table of changes, without their padding.
 fn settled_day_changes() -> List<Text> {
   rows = changes_in(run_command(settled_day)).lines()[3..]
   total = rows.find_where(row => row.starts_with("Total")) else panic("every table has a total")
-  rows[..total].map(row => row.words().list().join(" "))
+  rows[..total].map(row => unpadded(row))
 }
 
 test "a day whose data has all been withdrawn is explained once, and is new when it comes back" {
@@ -200,6 +203,27 @@ test "a dry run, another meter and another folder leave the saved inputs alone" 
     expect net_change("--meter BAT2 --from 2027-02-27") == "+6,512.00"
     expect net_change("{three_days} --data elsewhere/inputs") == "+6,512.00"
     expect net_change(three_days) == "-100.00"
+  })
+}
+
+type Rounds = List<Round> where 4 <= it.size <= 8
+
+test "a series of reports, over any ranges and with dry runs, agrees with a plain model" (
+  rounds: Rounds,
+) {
+  set_time_limit(120s)
+  with_servers(() => {
+    var expected = Model.new()
+    for round in rounds {
+      wait(1h * round.hours)
+      expected.advance(round)
+      Peers.replace_with(expected.servers())
+
+      (options, lines) = expected.report(round)
+      run = run_command(options)
+      expect run.exit_code == 0 and run.stderr == ""
+      expect run.stdout.lines().map(line => unpadded(line)) == lines
+    }
   })
 }
 
