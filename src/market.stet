@@ -4,7 +4,7 @@ import json { Json }
 import time { Date }
 import web
 import ./inputs { PerInterval, Price, Rate, intervals_per_day }
-import ./market_time { Slot, interval_length }
+import ./market_time { Slot, interval_length, label_time, slot_start }
 
 data Editions is Json { editions: List<Edition> }
 
@@ -43,6 +43,11 @@ fn quotes_in(editions: [Edition], date: Date) -> List<Quote> {
 }
 
 fn slot_ending(date: Date, label: Str) -> Slot? {
+  // An interval ends where the next one starts.
+  claim every slot: Slot {
+    (result == slot) == (label_time(label) == slot_start(date, slot + 1))
+  }
+
   end = try market_time.parse_label(label)
   market_time.slot_starting(date, end - interval_length)
 }

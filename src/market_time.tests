@@ -20,3 +20,13 @@ test "only the starts of the day's own intervals have slots" {
   stray = each("03T23:55:00", "03T23:59:00", "04T00:01:00", "04T00:05:00.001", "05T00:00:00")
   expect slot_starting(day, moment("2027-01-{stray}+10:00")) is none
 }
+
+// The claims take the library's reading of a label as given, so this writes labels by hand.
+test "every label of a day reads as the time that it shows" (days_on: u16) {
+  day = first_date.plus_days(days_on) else panic("that's before the year 9999")
+  for slot in 0..288 {
+    clock = "{(slot / 12).zero_pad(2)}:{(slot % 12 * 5).zero_pad(2)}:00"
+    label = "{day.year}/{day.month.zero_pad(2)}/{day.day.zero_pad(2)} {clock}"
+    expect parse_label(label) == moment("{day}T{clock}+10:00")
+  }
+}
