@@ -19,14 +19,109 @@ data Row { interval_end: Text, price: Rate }
 data Quote { slot: Slot, edition: Int, price: Price }
 
 pub fn fetch_prices(server: web.Client, date: Date) -> PerInterval<Price?> {
+  claim if succeeds {
+    any web.Client.get_json<Editions>(_, _) returned reply {
+      are_latest_prices(result, reply.editions, date)
+    }
+  }
+
   reply = server.get_json<Editions>("/regions/SA1/prices/{date}")
-  latest_quotes(quotes_in(reply.editions, date)).map(quote => quote?.price)
+  prices_in(reply.editions, date)
+}
+
+// Whether a row is labeled with the time when this interval ends.
+spec fn is_for(row: Row, date: Date, slot: Int) -> Bool {
+  label_time(row.interval_end) == slot_start(date, slot + 1)
+}
+
+spec fn has_row_for(edition: Edition, date: Date, slot: Int) -> Bool {
+  any row in edition.prices { is_for(row, date, slot) }
+}
+
+spec fn publishes(edition: Edition, date: Date, slot: Int, price: Price) -> Bool {
+  price.is_final == (edition.status is :final)
+    and any row in edition.prices { is_for(row, date, slot) and row.price == price.rate }
+}
+
+// Each interval has the price and status of the latest edition that has it, or none if none does.
+spec fn are_latest_prices(prices: [Price?], editions: [Edition], date: Date) -> Bool {
+  every slot, chosen in prices {
+    if chosen is some(price) {
+      any edition in editions {
+        publishes(edition, date, slot, price) and every other in editions {
+          if has_row_for(other, date, slot) { other.edition <= edition.edition }
+        }
+      }
+    } else {
+      every edition in editions { not has_row_for(edition, date, slot) }
+    }
+  }
+}
+
+// Every row is for one of the day's intervals, and no edition has two for the same one.
+spec fn is_well_formed(editions: [Edition], date: Date) -> Bool {
+  every i, edition in editions {
+    every j, row in edition.prices {
+      (any slot in 0..intervals_per_day { is_for(row, date, slot) })
+        and every k, other in editions {
+          every l, other_row in other.prices {
+            if other.edition == edition.edition
+                and label_time(other_row.interval_end) == label_time(row.interval_end) {
+              k == i and l == j
+            }
+          }
+        }
+    }
+  }
+}
+
+fn prices_in(editions: [Edition], date: Date) -> PerInterval<Price?> {
+  claim if is_well_formed(editions, date) { succeeds }
+  claim if succeeds { are_latest_prices(result, editions, date) }
+
+  latest_quotes(quotes_in(editions, date)).map(quote => quote?.price)
+}
+
+spec fn has_seen(editions: [Edition], date: Date, number: Int, slot: Int) -> Bool {
+  any edition in editions {
+    edition.edition == number and has_row_for(edition, date, slot)
+  }
 }
 
 fn quotes_in(editions: [Edition], date: Date) -> List<Quote> {
+  claim if is_well_formed(editions, date) { succeeds }
+
+  // No quote is made up.
+  claim if succeeds {
+    every quote in result {
+      any edition in editions {
+        edition.edition == quote.edition and publishes(edition, date, quote.slot, quote.price)
+      }
+    }
+  }
+
+  // No row is left out.
+  claim if succeeds {
+    every edition in editions {
+      every row in edition.prices {
+        any quote in result {
+          quote.edition == edition.edition and is_for(row, date, quote.slot)
+        }
+      }
+    }
+  }
+
   var quotes = List<Quote>(), seen = Set<(Int, Int)>()
-  for edition in editions {
-    for row in edition.prices {
+  for done, edition in editions {
+    invariant every (number, slot) in seen { has_seen(editions[..done], date, number, slot) }
+
+    for at, row in edition.prices {
+      invariant every (number, slot) in seen {
+        has_seen(editions[..done], date, number, slot)
+          or (number == edition.edition
+            and any earlier in edition.prices[..at] { is_for(earlier, date, slot) })
+      }
+
       slot = slot_ending(date, row.interval_end)
         else fail error.other("{row.interval_end} isn't the end of one of the day's intervals")
       if seen.has((edition.edition, slot)) {
