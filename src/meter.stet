@@ -5,7 +5,7 @@ import time { Date }
 import web
 import ./earnings { Direction }
 import ./inputs { Energy, PerInterval, Reading, intervals_per_day, units_per_wh }
-import ./market_time { Slot }
+import ./market_time { Slot, minute, slot_start }
 
 // An id goes into an address and a file's name, so it's kept to characters that are plain in both.
 pub type MeterId = Text where is_meter_id(it), "must be letters, digits, - and _"
@@ -31,15 +31,82 @@ data Span { first: Slot, count: Count, each_interval: Reading }
 type Count = Int where 1 <= it <= 6
 
 pub fn fetch_readings(server: web.Client, meter: MeterId, date: Date) -> PerInterval<Reading?> {
+  claim if succeeds {
+    any web.Client.get_json<Readings>(_, _) returned reply {
+      is_aligned(result, reply.readings, date) and has_all_energy(result, reply.readings)
+    }
+  }
+
   start = market_time.start_of(date)
   reply = server.get_json<Readings>("/meters/{meter}/readings?from={start}&to={start + 24h}")
-  lay_out(reply.readings.map(row => span_of(row, date))) catch Overlap { index } {
-    fail error.other("the reading at {reply.readings[index].start} overlaps another")
+  readings_in(reply.readings, date)
+}
+
+spec fn start_time(row: Row) -> Int? { time.parse(row.start)?.micros() }
+
+// Whether this interval is part of the time that a row measured.
+spec fn measures(row: Row, date: Date, slot: Int) -> Bool {
+  start_time(row) is some(start) and start <= slot_start(date, slot) < start + row.minutes * minute
+}
+
+spec fn metered(row: Row, direction: Direction) -> Int {
+  (if direction is :discharging { row.export_kwh } else { row.import_kwh }).units * units_per_wh
+}
+
+// Whether a reading is five minutes' worth of a row, and is actual just if the row is.
+spec fn is_share(reading: Reading?, row: Row) -> Bool {
+  reading?.is_actual == (row.quality is :actual) and every direction: Direction {
+    flow(reading, direction) * row.minutes == metered(row, direction) * 5
+  }
+}
+
+// Each interval has its share of the row that measured it, or no reading if none did.
+spec fn is_aligned(readings: [Reading?], rows: [Row], date: Date) -> Bool {
+  every slot, reading in readings {
+    (reading is none or any row in rows { measures(row, date, slot) }) and every row in rows {
+      if measures(row, date, slot) { is_share(reading, row) }
+    }
+  }
+}
+
+spec fn has_all_energy(readings: [Reading?], rows: [Row]) -> Bool {
+  every direction: Direction {
+    energy_in(readings, direction) == rows.sum(row => metered(row, direction))
+  }
+}
+
+// Whether a row starts within the day, a whole number of its lengths after midnight.
+spec fn is_in_step(row: Row, date: Date) -> Bool {
+  any slot in 0..intervals_per_day {
+    start_time(row) == slot_start(date, slot) and slot * 5 % row.minutes == 0
+  }
+}
+
+spec fn is_well_formed(rows: [Row], date: Date) -> Bool {
+  every i, row in rows {
+    is_in_step(row, date) and every j in 0..i {
+      every slot in 0..intervals_per_day {
+        not (measures(row, date, slot) and measures(rows[j], date, slot))
+      }
+    }
+  }
+}
+
+fn readings_in(rows: [Row], date: Date) -> PerInterval<Reading?> {
+  claim if is_well_formed(rows, date) { succeeds }
+  claim if succeeds { is_aligned(result, rows, date) }
+  claim if succeeds { has_all_energy(result, rows) }
+
+  lay_out(rows.map(row => span_of(row, date))) catch Overlap { index } {
+    fail error.other("the reading at {rows[index].start} overlaps another")
   }
 }
 
 // Nothing says when in a long reading the energy flowed, so each interval gets an equal share.
 fn span_of(row: Row, date: Date) -> Span {
+  claim if is_in_step(row, date) { succeeds }
+  claim if succeeds { start_time(row) == slot_start(date, result.first) }
+
   // The shares add up to exactly what the meter read, in each direction.
   claim if succeeds {
     result.count * 5 == row.minutes
@@ -87,6 +154,15 @@ spec fn energy_of(spans: [Span], direction: Direction) -> Int {
 }
 
 fn lay_out(spans: [Span]) -> PerInterval<Reading?> {
+  // It only refuses spans that really overlap.
+  claim if fails {
+    any i, span in spans {
+      any j in 0..i {
+        any slot in 0..intervals_per_day { covers(span, slot) and covers(spans[j], slot) }
+      }
+    }
+  }
+
   // Each span's share is in every interval that it covers.
   claim if succeeds {
     every span in spans {
@@ -110,6 +186,10 @@ fn lay_out(spans: [Span]) -> PerInterval<Reading?> {
 
   var readings = List<Reading?>.filled(intervals_per_day, none)
   for index, span in spans {
+    invariant every at, reading in readings {
+      reading is none or any j in 0..index { covers(spans[j], at) }
+    }
+
     for slot in span.first..span.first + span.count {
       invariant every direction: Direction {
         energy_in(readings, direction)
@@ -117,7 +197,15 @@ fn lay_out(spans: [Span]) -> PerInterval<Reading?> {
             + flow(span.each_interval, direction) * (slot - span.first)
       }
 
-      if readings[slot] is not none { fail Overlap { index } }
+      invariant every at, reading in readings {
+        reading is none or span.first <= at < slot or any j in 0..index { covers(spans[j], at) }
+      }
+
+      if readings[slot] is not none {
+        prove covers(span, slot) and any j in 0..index { covers(spans[j], slot) }
+        fail Overlap { index }
+      }
+
       readings[slot] = span.each_interval
     }
   }
