@@ -62,6 +62,23 @@ spec fn exact_day_effect(previous: Day, current: Day, cause: Cause, direction: D
     .sum(at => exact_effect(previous.intervals[at], current.intervals[at], cause, direction))
 }
 
+// Whether a cause changed an interval, even if that was worth nothing.
+spec fn touches(was: Interval, now: Interval, cause: Cause) -> Bool {
+  match cause {
+    :prices => has_earnings(was) and (now.price is none or rate(now) != rate(was))
+    :meter => has_earnings(was)
+      and (now.reading is none
+        or sold(now, :discharging) != sold(was, :discharging)
+        or sold(now, :charging) != sold(was, :charging))
+    :new_data => has_earnings(now) and not has_earnings(was)
+  }
+}
+
+spec fn count_touched(previous: Day, current: Day, cause: Cause) -> Int {
+  range_list(0, intervals_per_day)
+    .count(at => touches(previous.intervals[at], current.intervals[at], cause))
+}
+
 pub fn explain(previous: Day, current: Day) -> Revision {
   claim result.previous == earnings.of_day(previous) and result.current == earnings.of_day(current)
 
@@ -94,7 +111,16 @@ pub fn explain(previous: Day, current: Day) -> Revision {
     result.new_data.amount == Earnings {}
   }
 
-  // So a report may leave out a cause that changed no interval.
+  claim every cause: Cause {
+    result.effect(cause).intervals == count_touched(previous, current, cause)
+  }
+
+  // A day that has already been reported as it is now has nothing to explain.
+  claim if previous == current {
+    every cause: Cause { result.effect(cause) == Effect {} }
+  }
+
+  // A report may leave out a cause that changed no interval.
   claim every cause: Cause {
     if result.effect(cause).intervals == 0 { result.effect(cause).amount == Earnings {} }
   }
@@ -142,6 +168,7 @@ fn revise_complete(day: Day, revised: fn(Int) -> Interval) -> Day {
 }
 
 fn count_changed(previous: Day, current: Day, cause: Cause) -> Int {
+  claim result == count_touched(previous, current, cause)
   claim if result == 0 {
     every direction: Direction { is_idle(previous, current, cause, direction) }
   }
@@ -171,6 +198,16 @@ pub fn total(revisions: [Revision]) -> Revision {
   claim result.previous.charging == revisions.sum(day => day.previous.charging)
   claim result.current.discharging == revisions.sum(day => day.current.discharging)
   claim result.current.charging == revisions.sum(day => day.current.charging)
+
+  // Nothing moves from one cause to another.
+  claim every cause: Cause {
+    result.effect(cause).intervals == revisions.sum(day => day.effect(cause).intervals)
+  }
+
+  claim every cause: Cause, direction: Direction {
+    result.effect(cause).amount.part(direction)
+      == revisions.sum(day => day.effect(cause).amount.part(direction))
+  }
 
   var sum = Revision {
     previous: Earnings {},
