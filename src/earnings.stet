@@ -54,6 +54,8 @@ pub fn of_day(day: Day) -> Earnings {
   claim result.discharging.units == nearest_cent(day_worth(day, :discharging))
   claim result.charging.units == nearest_cent(day_worth(day, :charging))
 
+  claim if every interval in day.intervals { interval.price is none } { result == Earnings {} }
+
   var sold: i128 = 0, bought: i128 = 0
   for interval in day.intervals {
     if interval.price is some(price) and interval.reading is some(reading) {

@@ -10,6 +10,7 @@ import settings
 import tasks
 import time { Date }
 import web
+import ./figures { Entry, Figures }
 import ./inputs { Day }
 import ./market
 import ./market_time
@@ -123,13 +124,13 @@ fn run(options: Options) {
     fail Failure { problem: :storage, message: "can't read the saved inputs: {e}" }
   }
 
-  var entries = List<report.Entry>()
+  var entries = List<Entry>()
   for at, day in take fetch_days(servers, options.meter, dates) {
-    entries.push(report.Entry.of(dates[at], history.days.get(dates[at]), day))
+    entries.push(Entry.of(dates[at], history.days.get(dates[at]), day))
     history.days[dates[at]] = saved.Reported { on: today, day }
   }
 
-  io.write_stdout(report.text(options.meter, entries)) catch e {
+  io.write_stdout(report.text(options.meter, Figures.of(entries))) catch e {
     fail Failure { problem: :output, message: "the report wasn't printed in full: {e}" }
   }
 

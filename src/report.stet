@@ -1,124 +1,82 @@
-// The text of a report.
-import time { Date }
+// The text of a report. It does no arithmetic, since the claims on the figures wouldn't cover that.
 import unicode
-import ./changes { Cause, Revision }
-import ./earnings { Dollars, Earnings }
-import ./inputs { Day, Energy, Reading, Status, units_per_wh }
-import ./saved { Reported }
+import ./changes { Cause }
+import ./earnings { Dollars }
+import ./figures { Amounts, CauseRow, Entry, Figures, Mwh }
+import ./inputs { Status }
 
-type Mwh = Decimal(3)
-
-// All that a report says about one day. `earlier` is none if no report has had this day.
-pub data Entry {
-  date: Date,
-  discharged: Mwh,
-  charged: Mwh,
-  status: Status,
-  revision: Revision,
-  earlier: Earlier?,
-}
-
-pub data Earlier { reported_on: Date, status: Status }
-
-pub fn Entry.of(date: Date, previous: Reported?, day: Day) -> Entry {
-  Entry {
-    date,
-    discharged: metered(day, reading => reading.discharged),
-    charged: metered(day, reading => reading.charged),
-    status: day.status(),
-    revision: changes.explain(previous?.day else Day.empty(), day),
-    earlier: previous.map(was => Earlier { reported_on: was.on, status: was.day.status() }),
-  }
-}
-
-// This includes energy that has no price yet.
-fn metered(day: Day, energy: fn(Reading) -> Energy) -> Mwh {
-  units = day.intervals.sum(interval => if interval.reading is some(reading) {
-    energy(reading)
-  } else {
-    0
-  })
-
-  Mwh.units(units).div(units_per_wh * 1000, :half_up)
-}
-
-pub fn text(meter: Str, entries: [Entry]) -> Text {
-  total = changes.total(entries.map(entry => entry.revision))
-  difference = signed(total.current.net() - total.previous.net())
+pub fn text(meter: Str, shown: Figures) -> Text {
   """
     Earnings of meter {meter}, in dollars, by market day (UTC+10)
 
-    {earnings_table(entries, total.current)}
-    Change since these days were last reported: {difference}
+    {earnings_table(shown)}
+    Change since these days were last reported: {signed(shown.difference)}
 
-    {changes_table(entries, total)}
+    {changes_table(shown)}
     """
 }
 
 type Row = List<Text>
 
-fn earnings_table(entries: [Entry], total: Earnings) -> Text {
+fn earnings_table(shown: Figures) -> Text {
   var rows: List<Row> = [
     ["Day", "MWh out", "MWh in", "Discharging", "Charging", "Earnings", "Status"],
   ]
-  for entry in entries {
+  for entry in shown.entries {
     energy = quantities(entry.discharged, entry.charged)
-    rows.push(row("{entry.date}", energy + amounts(entry.revision.current), describe(entry.status)))
+    rows.push(
+      row("{entry.date}", energy + amounts(entry.explanation.current), describe(entry.status))
+    )
   }
 
-  total_energy =
-    quantities(entries.sum(entry => entry.discharged), entries.sum(entry => entry.charged))
-  final_days = entries.count(entry => entry.status is :final)
   rows.push(
     row(
       "Total",
-      total_energy + amounts(total),
-      "{final_days} of {entries.size.with_noun("day", "days")} final",
+      quantities(shown.discharged, shown.charged) + amounts(shown.total.current),
+      "{shown.final_days} of {shown.entries.size.with_noun("day", "days")} final",
     )
   )
   unicode.format_table(rows, [:left, :right, :right, :right, :right, :right])
 }
 
 // Each block of rows leads from the previous earnings, through the causes, to the current ones.
-fn changes_table(entries: [Entry], total: Revision) -> Text {
+fn changes_table(shown: Figures) -> Text {
   var rows: List<Row> = [
     ["Day", "Cause", "Intervals", "Discharging", "Charging", "Earnings", "Status"],
   ]
-  for entry in entries { rows.append(titled("{entry.date}", day_changes(entry))) }
+  for entry in shown.entries { rows.append(titled("{entry.date}", day_changes(entry))) }
 
-  causes = Cause.all.map(cause => cause_row(total, cause))
+  total = shown.total
   rows.append(
     titled(
       "Total",
       [balance_row("Previously reported", total.previous)]
-        + causes
+        + total.causes.map(cause_row)
         + [balance_row("This report", total.current)],
     )
   )
   unicode.format_table(rows, [:left, :left, :right, :right, :right, :right])
 }
 
-// Returns no rows for a day that has nothing to explain.
 fn day_changes(entry: Entry) -> List<Row> {
-  revision = entry.revision
-  causes = Cause.all
-    .filter(cause => revision.effect(cause).intervals != 0)
-    .map(cause => cause_row(revision, cause))
-  earlier = entry.earlier else return causes
-  if causes.is_empty() and finality(earlier.status) == finality(entry.status) { return [] }
-
-  first =
-    balance_row("Report of {earlier.reported_on}", revision.previous) + [finality(earlier.status)]
-  last = balance_row("This report", revision.current) + [finality(entry.status)]
-  [first] + causes + [last]
+  day = entry.explanation
+  match entry.listing {
+    :unchanged => []
+    :first_report => day.causes.map(cause_row)
+    :revised(earlier) => {
+      first =
+        balance_row("Report of {earlier.reported_on}", day.previous) + [finality(earlier.status)]
+      last = balance_row("This report", day.current) + [finality(entry.status)]
+      [first] + day.causes.map(cause_row) + [last]
+    }
+  }
 }
 
-fn balance_row(label: Str, earned: Earnings) -> Row { [Text(label), ""] + amounts(earned) }
+fn balance_row(label: Str, earned: Amounts) -> Row { [Text(label), ""] + amounts(earned) }
 
-fn cause_row(revision: Revision, cause: Cause) -> Row {
-  effect = revision.effect(cause)
-  [cause_label(cause), effect.intervals.with_commas()]
-    + columns(effect.amount).map(amount => signed(amount))
+fn cause_row(effect: CauseRow) -> Row {
+  [cause_label(effect.cause), effect.intervals.with_commas()]
+    + columns(effect.amounts).map(amount => signed(amount))
 }
 
 table cause_label(cause: Cause) -> Str {
@@ -132,17 +90,17 @@ fn titled(title: Str, rows: [Row]) -> List<Row> {
   List.filled_by(rows.size, at => [if at == 0 { title } else { "" }] + rows[at])
 }
 
-fn row(title: Str, figures: [Text], status: Str) -> Row { [title] + figures + [status] }
+fn row(title: Str, cells: [Text], status: Str) -> Row { [title] + cells + [status] }
 
 fn quantities(discharged: Mwh, charged: Mwh) -> List<Text> {
   [discharged, charged].map(energy => energy.text().with_commas())
 }
 
-fn columns(earned: Earnings) -> List<Dollars> {
-  [earned.discharging, earned.charging, earned.net()]
+fn columns(earned: Amounts) -> List<Dollars> {
+  [earned.discharging, earned.charging, earned.earnings]
 }
 
-fn amounts(earned: Earnings) -> List<Text> {
+fn amounts(earned: Amounts) -> List<Text> {
   columns(earned).map(amount => amount.text().with_commas())
 }
 

@@ -1,5 +1,6 @@
-import ./inputs { Price }
+import ./inputs { Day, Price }
 import ./samples { date, day_with, interval, settled_day }
+import ./saved { Reported }
 
 fn entry(day: Str, was: Day, now: Day) -> Entry {
   Entry.of(date(day), Reported { on: date("2027-01-07"), day: was }, now)
@@ -12,7 +13,7 @@ test "a revised day goes from its previous earnings, through each cause, to its 
     day_with([interval(150, 3000, 0), interval(-10, 0, 2000), interval(2000, 0, 1000)]),
   )
   unchanged = entry("2027-01-05", settled_day(), settled_day())
-  expect text("BAT1", [revised, unchanged]) == """
+  expect text("BAT1", Figures.of([revised, unchanged])) == """
     Earnings of meter BAT1, in dollars, by market day (UTC+10)
 
     Day         MWh out  MWh in  Discharging   Charging   Earnings  Status

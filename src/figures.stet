@@ -1,0 +1,219 @@
+// Every figure in a report, and which rows it has. The report module only lays these out, so that
+// the claims here are about what a user reads.
+import time { Date }
+import ./changes { Cause, Revision }
+import ./earnings { Dollars, Earnings }
+import ./inputs { Day, Energy, Reading, Status, units_per_wh }
+import ./saved { Reported }
+
+pub type Mwh = Decimal(3)
+
+// A row's three columns of money.
+pub type Amounts {
+  pub readonly discharging: Dollars,
+  pub readonly charging: Dollars,
+  pub readonly earnings: Dollars,
+}
+  claim @earnings == @discharging + @charging
+
+fn Amounts.of(earned: Earnings) -> Amounts {
+  Amounts { discharging: earned.discharging, charging: earned.charging, earnings: earned.net() }
+}
+
+spec fn shows(amounts: Amounts, earned: Earnings) -> Bool {
+  amounts.discharging == earned.discharging and amounts.charging == earned.charging
+}
+
+pub data CauseRow { cause: Cause, intervals: Int, amounts: Amounts }
+
+// The rows that lead from the previous earnings, through the causes, to the current ones.
+pub type Explanation {
+  pub readonly previous: Amounts,
+  pub readonly causes: List<CauseRow>,
+  pub readonly current: Amounts,
+}
+  // The rows add up in each column, though causes may have been left out.
+  claim @previous.discharging + @causes.sum(row => row.amounts.discharging) == @current.discharging
+  claim @previous.charging + @causes.sum(row => row.amounts.charging) == @current.charging
+  claim @previous.earnings + @causes.sum(row => row.amounts.earnings) == @current.earnings
+
+// Whether the rows have this revision's figures, with none of its changes left out or repeated.
+spec fn explains(rows: Explanation, revision: Revision) -> Bool {
+  shows(rows.previous, revision.previous)
+    and shows(rows.current, revision.current)
+    and (every row in rows.causes {
+      row.intervals == revision.effect(row.cause).intervals
+        and shows(row.amounts, revision.effect(row.cause).amount)
+    })
+    and every cause: Cause {
+      rows.causes.count(row => row.cause == cause) <= 1
+        and (revision.effect(cause).intervals == 0 or any row in rows.causes { row.cause == cause })
+    }
+}
+
+fn Explanation.of(revision: Revision, lists_idle_causes: Bool) -> Explanation {
+  proved require lists_idle_causes or every cause: Cause {
+    if revision.effect(cause).intervals == 0 { revision.effect(cause).amount == Earnings {} }
+  }
+
+  claim explains(result, revision)
+  claim if lists_idle_causes {
+    result.causes.map(row => row.cause) == Cause.all
+  } else {
+    every row in result.causes { row.intervals != 0 }
+  }
+
+  rows = Cause.all.map(cause => {
+    effect = revision.effect(cause)
+    CauseRow { cause, intervals: effect.intervals, amounts: Amounts.of(effect.amount) }
+  })
+
+  Explanation {
+    previous: Amounts.of(revision.previous),
+    causes: rows.filter(row => lists_idle_causes or row.intervals != 0),
+    current: Amounts.of(revision.current),
+  }
+}
+
+// What the table of changes has for a day.
+pub type Listing =
+  | unchanged         // no rows
+  | first_report      // just its causes
+  | revised(Earlier)  // its whole explanation
+
+pub data Earlier { reported_on: Date, status: Status }
+
+// All that a report says about one day.
+pub type Entry {
+  pub readonly date: Date,
+  pub readonly discharged: Mwh,
+  pub readonly charged: Mwh,
+  pub readonly status: Status,
+  pub readonly explanation: Explanation,
+  pub readonly listing: Listing,
+  revision: Revision,
+}
+  claim explains(@explanation, @revision)
+
+  // A day never has a row for a cause that changed nothing.
+  claim every row in @explanation.causes { row.intervals != 0 }
+
+  // The rows that aren't printed hide no money.
+  claim if @listing is :unchanged { @explanation.causes.is_empty() }
+  claim if @listing is :first_report { shows(@explanation.previous, Earnings {}) }
+
+// `previous` is none if no report has had this day.
+pub fn Entry.of(date: Date, previous: Reported?, day: Day) -> Entry {
+  claim result.date == date and result.status == day.status()
+  claim result.revision == changes.explain(previous?.day else Day.empty(), day)
+
+  claim is_nearest_kwh(result.discharged, day.intervals.sum(at => at.reading?.discharged else 0))
+  claim is_nearest_kwh(result.charged, day.intervals.sum(at => at.reading?.charged else 0))
+
+  // A day is listed if it has changed or if its finality has, against the report that last had it.
+  claim match result.listing {
+    :first_report => previous is none
+    :unchanged => previous is some(was) and (was.day.status() is :final) == (day.status() is :final)
+    :revised(earlier) => previous is some(was)
+      and was.day != day
+      and earlier.reported_on == was.on
+      and earlier.status == was.day.status()
+  }
+
+  status = day.status()
+  revision = changes.explain(previous?.day else Day.empty(), day)
+  explanation = Explanation.of(revision, lists_idle_causes: false)
+  listing: Listing = if previous is some(was) {
+    earlier = Earlier { reported_on: was.on, status: was.day.status() }
+    is_same = explanation.causes.is_empty() and (earlier.status is :final) == (status is :final)
+    if is_same { :unchanged } else { :revised(earlier) }
+  } else {
+    :first_report
+  }
+
+  Entry {
+    date,
+    discharged: metered(day, reading => reading.discharged),
+    charged: metered(day, reading => reading.charged),
+    status,
+    explanation,
+    listing,
+    revision,
+  }
+}
+
+// Energy is in sixths of a watt-hour.
+spec fn is_nearest_kwh(shown: Mwh, energy: Int) -> Bool {
+  (shown.units * 6000 - energy).abs() <= 3000
+}
+
+// This includes energy that has no price yet.
+fn metered(day: Day, energy: fn(Reading) -> Energy) -> Mwh {
+  units = day.intervals.sum(interval => if interval.reading is some(reading) {
+    energy(reading)
+  } else {
+    0
+  })
+
+  Mwh.units(units).div(units_per_wh * 1000, :half_up)
+}
+
+// A whole report. `difference` is its headline.
+pub type Figures {
+  pub readonly entries: List<Entry>,
+  pub readonly discharged: Mwh,
+  pub readonly charged: Mwh,
+  pub readonly final_days: Int,
+  pub readonly total: Explanation,
+  pub readonly difference: Dollars,
+}
+  // The headline is the difference between the reports, and is all explained.
+  claim @difference == @total.current.earnings - @total.previous.earnings
+  claim @difference == @total.causes.sum(row => row.amounts.earnings)
+
+  // Each total is the sum of the days' own figures.
+  claim @discharged == @entries.sum(entry => entry.discharged)
+  claim @charged == @entries.sum(entry => entry.charged)
+  claim @final_days == @entries.count(entry => entry.status is :final)
+  claim @total.previous.discharging == @entries.sum(entry => entry.explanation.previous.discharging)
+  claim @total.previous.charging == @entries.sum(entry => entry.explanation.previous.charging)
+  claim @total.current.discharging == @entries.sum(entry => entry.explanation.current.discharging)
+  claim @total.current.charging == @entries.sum(entry => entry.explanation.current.charging)
+
+  // So is each cause's, and every cause has one.
+  claim @total.causes.map(row => row.cause) == Cause.all
+  claim every row in @total.causes {
+    row.intervals == @entries.sum(entry => entry.revision.effect(row.cause).intervals)
+      and row.amounts.discharging
+        == @entries.sum(entry => entry.revision.effect(row.cause).amount.discharging)
+      and row.amounts.charging
+        == @entries.sum(entry => entry.revision.effect(row.cause).amount.charging)
+  }
+
+pub fn Figures.of(take entries: List<Entry>) -> Figures {
+  claim result.entries == old entries
+
+  prove every entry in entries {
+    shows(entry.explanation.previous, entry.revision.previous)
+      and shows(entry.explanation.current, entry.revision.current)
+  }
+
+  revisions = entries.map(entry => entry.revision)
+  prove revisions.sum(day => day.previous.discharging)
+    == entries.sum(entry => entry.explanation.previous.discharging)
+  prove revisions.sum(day => day.previous.charging)
+    == entries.sum(entry => entry.explanation.previous.charging)
+  prove revisions.sum(day => day.current.discharging)
+    == entries.sum(entry => entry.explanation.current.discharging)
+  prove revisions.sum(day => day.current.charging)
+    == entries.sum(entry => entry.explanation.current.charging)
+  total = Explanation.of(changes.total(revisions), lists_idle_causes: true)
+  Figures {
+    discharged: entries.sum(entry => entry.discharged),
+    charged: entries.sum(entry => entry.charged),
+    final_days: entries.count(entry => entry.status is :final),
+    difference: total.current.earnings - total.previous.earnings,
+    total,
+    entries,
+  }
+}
