@@ -4,7 +4,7 @@ import time { Date }
 import ./changes { Cause, Revision }
 import ./earnings { Dollars, Earnings }
 import ./inputs { Day, Energy, Reading, Status, units_per_wh }
-import ./saved { Reported }
+import ./saved { History, Reported }
 
 pub type Mwh = Decimal(3)
 
@@ -102,16 +102,19 @@ pub type Entry {
   claim if @listing is :unchanged { @explanation.causes.is_empty() }
   claim if @listing is :first_report { shows(@explanation.previous, Earnings {}) }
 
-// `previous` is none if no report has had this day.
-pub fn Entry.of(date: Date, previous: Reported?, day: Day) -> Entry {
-  claim result.date == date and result.status == day.status()
-  claim result.revision == changes.explain(previous?.day else Day.empty(), day)
+// Whether an entry has this day's figures, and compares them with these previous inputs.
+spec fn is_entry_for(entry: Entry, date: Date, previous: Reported?, day: Day) -> Bool {
+  entry.date == date
+    and entry.status == day.status()
+    and is_nearest_kwh(entry.discharged, day.intervals.sum(at => at.reading?.discharged else 0))
+    and is_nearest_kwh(entry.charged, day.intervals.sum(at => at.reading?.charged else 0))
+    and entry.revision == changes.explain(previous?.day else Day.empty(), day)
+    and is_fair_listing(entry.listing, previous, day)
+}
 
-  claim is_nearest_kwh(result.discharged, day.intervals.sum(at => at.reading?.discharged else 0))
-  claim is_nearest_kwh(result.charged, day.intervals.sum(at => at.reading?.charged else 0))
-
-  // A day is listed if it has changed or if its finality has, against the report that last had it.
-  claim match result.listing {
+// A day that has become or stopped being final is listed, and one that's just as it was isn't.
+spec fn is_fair_listing(listing: Listing, previous: Reported?, day: Day) -> Bool {
+  match listing {
     :first_report => previous is none
     :unchanged => previous is some(was) and (was.day.status() is :final) == (day.status() is :final)
     :revised(earlier) => previous is some(was)
@@ -119,6 +122,11 @@ pub fn Entry.of(date: Date, previous: Reported?, day: Day) -> Entry {
       and earlier.reported_on == was.on
       and earlier.status == was.day.status()
   }
+}
+
+// `previous` is none if no report has had this day.
+pub fn Entry.of(date: Date, previous: Reported?, day: Day) -> Entry {
+  claim is_entry_for(result, date, previous, day)
 
   status = day.status()
   revision = changes.explain(previous?.day else Day.empty(), day)
@@ -189,6 +197,19 @@ pub type Figures {
       and row.amounts.charging
         == @entries.sum(entry => entry.revision.effect(row.cause).amount.charging)
   }
+
+pub fn compare(history: History, days: Map<Date, Day>) -> Figures {
+  // Each day has one entry, which compares it with the saved inputs for its own date.
+  claim result.entries.size == days.size
+  claim every at, day in days.entry_list() {
+    is_entry_for(result.entries[at], day.key, history.days.get(day.key), day.value)
+  }
+
+  // Written with `days.map`, this loses the proofs that a Revision's and a row's amounts add up.
+  var entries = List<Entry>()
+  for date, day in days { entries.push(Entry.of(date, history.days.get(date), day)) }
+  Figures.of(entries)
+}
 
 pub fn Figures.of(take entries: List<Entry>) -> Figures {
   claim result.entries == old entries

@@ -10,7 +10,7 @@ import settings
 import tasks
 import time { Date }
 import web
-import ./figures { Entry, Figures }
+import ./figures
 import ./inputs { Day }
 import ./market
 import ./market_time
@@ -21,6 +21,36 @@ import ./saved
 // A revision is never saved as reported until the report has been printed in full.
 claim before saved.save(_, _, _) { io.write_stdout returned _ }
 claim never uses files except [files.read, saved.lock, saved.save]
+
+// A run makes one report. It compares the days that were fetched with the inputs that were loaded.
+claim before figures.compare(history, days) {
+  figures.compare never called
+    and (any saved.load(_, _) returned loaded { identical(history, loaded) })
+    and any fetch_days(_, _, dates) returned fetched {
+      identical(days, fetched) and any dates_to_report(_, _) returned asked { dates == asked }
+    }
+}
+
+claim before io.write_stdout(printed) {
+  any figures.compare(_, _) returned compared {
+    any report.text(_, shown) returned text { identical(shown, compared) and printed == text.bytes }
+  }
+}
+
+// What's saved is what was just reported, and it replaces the file that it was compared with.
+claim before saved.save(folder, meter_id, history) {
+  (any saved.load(from, id) returned _ { from == folder and id == meter_id })
+    and any figures.compare(previous, days) returned _ {
+      any dates_to_report(_, today) returned _ { saved.is_recorded(history, previous, days, today) }
+    }
+}
+
+// Today is the market's date.
+claim before dates_to_report(_, today) {
+  any Clock.now() returned now {
+    if market_time.has_date(now) { market_time.is_during(today, now) }
+  }
+}
 
 const days_fetched_at_once = 4
 
@@ -69,6 +99,13 @@ fn configured_servers() -> Servers {
 }
 
 fn dates_to_report(options: Options, today: Date) -> List<Date> {
+  claim succeeds == (market_time.first_date <= options.from <= (options.to else today) <= today)
+  claim if succeeds {
+    every date: Date {
+      result.has(date) == (options.from <= date <= (options.to else today))
+    }
+  }
+
   last = options.to else today
   if options.from < market_time.first_date {
     fail error.other("--from is before {market_time.first_date}, when five-minute settlement began")
@@ -84,6 +121,15 @@ fn dates_to_report(options: Options, today: Date) -> List<Date> {
 }
 
 fn fetch_day(servers: Servers, meter_id: MeterId, date: Date) -> Day {
+  // A day's prices and its readings are both for its own date.
+  claim if succeeds {
+    any market.fetch_prices(_, priced) returned prices {
+      any meter.fetch_readings(_, id, read_on) returned readings {
+        priced == date and read_on == date and id == meter_id and result == Day.of(prices, readings)
+      }
+    }
+  }
+
   (prices, readings) = tasks.all(
     () => market.fetch_prices(servers.market, date) catch e {
       fail Failure { problem: :server, message: "can't get the prices for {date}: {e}" }
@@ -95,15 +141,26 @@ fn fetch_day(servers: Servers, meter_id: MeterId, date: Date) -> Day {
   Day.of(prices, readings)
 }
 
-fn fetch_days(servers: Servers, meter_id: MeterId, dates: [Date]) -> List<Day> {
+fn fetch_days(servers: Servers, meter_id: MeterId, dates: [Date]) -> Map<Date, Day> {
   // The first failure is reported once, so the client needn't log every attempt.
   with Http = client.new_pool(quiet: true) {
-    tasks.map(dates, max_tasks: days_fetched_at_once, date => fetch_day(servers, meter_id, date))
+    fetched = tasks.map(
+      dates,
+      max_tasks: days_fetched_at_once,
+      date => (date, fetch_day(servers, meter_id, date)),
+    )
+    var days = Map<Date, Day>()
+    for (date, day) in take fetched { days[date] = day }
+    days
   }
 }
 
 fn run(options: Options) {
   claim if options.is_dry_run { saved.save never called and saved.lock never called }
+  claim if succeeds and not options.is_dry_run { saved.save returned _ }
+
+  claim before saved.load(_, meter_id) { meter_id == options.meter }
+  claim before fetch_days(_, meter_id, _) { meter_id == options.meter }
 
   today = market_time.date_at(Clock.now())
   (dates, servers) = (dates_to_report(options, today), configured_servers()) catch e {
@@ -124,18 +181,14 @@ fn run(options: Options) {
     fail Failure { problem: :storage, message: "can't read the saved inputs: {e}" }
   }
 
-  var entries = List<Entry>()
-  for at, day in take fetch_days(servers, options.meter, dates) {
-    entries.push(Entry.of(dates[at], history.days.get(dates[at]), day))
-    history.days[dates[at]] = saved.Reported { on: today, day }
-  }
-
-  io.write_stdout(report.text(options.meter, Figures.of(entries))) catch e {
+  days = fetch_days(servers, options.meter, dates)
+  io.write_stdout(report.text(options.meter, figures.compare(history, days))) catch e {
     fail Failure { problem: :output, message: "the report wasn't printed in full: {e}" }
   }
 
   if options.is_dry_run { return }
 
+  history.record(days, today)
   saved.save(folder, options.meter, history) catch e {
     fail Failure {
       problem: :storage,

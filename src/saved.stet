@@ -14,6 +14,38 @@ pub data History { days: Map<Date, Reported> = Map() }
 
 History is Bytes { is_saved = true }
 
+// Each of the days is there as it was reported today, whatever it holds, and no other has changed.
+pub spec fn is_recorded(now: History, was: History, days: Map<Date, Day>, today: Date) -> Bool {
+  every date: Date {
+    if days.get(date) is some(day) {
+      now.days.get(date) is some(reported) and reported.on == today and reported.day == day
+    } else {
+      now.days.get(date) == was.days.get(date)
+    }
+  }
+}
+
+pub fn History.record(edit self, take days: Map<Date, Day>, today: Date) {
+  claim is_recorded(self, old self, old days, today)
+
+  spec entries = days.entry_list()
+  spec var done = 0
+  for date, day in take days {
+    invariant every at in 0..done {
+      @days.get(entries[at].key) is some(reported)
+        and reported.on == today
+        and reported.day == entries[at].value
+    }
+
+    invariant every other: Date {
+      (old days).has(other) or @days.get(other) == (old @days).get(other)
+    }
+
+    @days[date] = Reported { on: today, day }
+    spec done += 1
+  }
+}
+
 // The file begins with a hash of the rest. Otherwise damage could pass for a revision.
 const hash_size = 32
 
