@@ -1,7 +1,7 @@
 // These tests run the real main against fake servers. Each begins on 2027-03-01 at 09:00 UTC.
 import tasks
 import server/scenarios {
-  check_all_or_nothing, check_concurrent, start_command, Behavior, CommandResult, Peers,
+  check_all_or_nothing, check_concurrent, start_command, Behavior, CommandResult, Peers, main_host,
   peer_address, read_file_bytes, run_command, set_peer, set_peer_behavior, wait, write_file,
 }
 import ./fake_servers
@@ -236,6 +236,14 @@ test "a damaged file is reported, and isn't replaced" {
   })
 }
 
+test "a file that can't be read is an error, and never a first report" {
+  with_servers(() => {
+    _ = net_change(three_days)
+    main_host().edit_disk((edit disk) => disk.denied = ["data/BAT1.inputs"])
+    expect_failure(each(three_days, "{three_days} --dry-run"), 4, "can't read the saved inputs")
+  })
+}
+
 fn expect_failure(arguments: Str, exit_code: u8, message: Str) {
   run = run_command(arguments)
   expect run.stderr.contains(message)
@@ -333,6 +341,33 @@ test "two runs at once act as if one ran after the other" {
   set_time_limit(120s)
   other = each(one_day, "{one_day} --dry-run", "--meter BAT1 --from 2027-03-01")
   with_unreported_change(() => check_concurrent(one_day, other))
+}
+
+test "a slow run doesn't undo a later run's correction" {
+  with_unreported_change(() => {
+    // The slow run has its prices, and is waiting for its readings, when the price is corrected.
+    set_peer_behavior("meter", Behavior { delay: 5s })
+    reported = tasks.all(
+      () => net_change(one_day),
+      () => {
+        wait(2s)
+        set_peer_behavior("meter", Behavior {})
+        Peers.publish("2027-02-28", "final", 0, 12, "100")
+        net_change(one_day)
+      },
+    )
+    expect reported == ("-90.00", "-6.00")
+    expect net_change(one_day) == "0.00"
+  })
+}
+
+test "a report that can't be saved exits with 4, and the next one repeats its changes" {
+  with_unreported_change(() => {
+    main_host().edit_disk((edit disk) => disk.free_bytes = 0)
+    run = run_command(one_day)
+    expect run.exit_code == 4 and run.stderr.contains("the next report may repeat these changes")
+    expect run_command("{one_day} --dry-run").stdout == run.stdout
+  })
 }
 
 test "of several runs at once, just one reports the change" {

@@ -58,16 +58,35 @@ pub fn lock(folder: Path) -> io.Lock {
 }
 
 pub fn load(folder: Path, meter: MeterId) -> History {
+  // Only a missing file counts as no history. Any other failure would make everything new data.
+  claim if succeeds {
+    (any io.read(from, _) returned contents {
+      from == file(folder, meter) and decode(contents) == result
+    })
+      or (result.days.is_empty()
+        and any io.read(from, _) failed e { from == file(folder, meter) and e.reason is :missing })
+  }
+
   path = file(folder, meter)
   contents = io.read(path) catch io.Error { reason: :missing, .. } { return History {} }
   decode(contents) else fail error.other("{path} is damaged, or is from a newer version")
 }
 
 pub fn save(folder: Path, meter: MeterId, history: History) {
+  // It's written in one piece, where `load` looks for it.
+  claim never uses files except [io.save]
+  claim if succeeds {
+    any io.save(to, contents, durable) returned _ {
+      to == file(folder, meter) and durable and contents == encode(history)
+    }
+  }
+
   io.save(file(folder, meter), encode(history))
 }
 
 fn encode(history: History) -> List<u8> {
+  claim if decode(result) returns decoded { decoded == history }
+
   body = bytes.encode(history)
   concat([sha256.sha256(body), body])
 }
