@@ -7,12 +7,18 @@ import server/scenarios { FakeResponse, PeerRequest, Peers }
 pub shared type Servers {
   editions: Map<Text, List<Text>> = Map(),
   readings: Map<Text, List<Text>> = Map(),
+  failures_left: Map<Text, Int> = Map(),
 }
 
 pub fn Servers.new() -> Servers { Servers {} }
 
 pub Servers is Peers {
   fn respond(edit self, request: PeerRequest) -> FakeResponse {
+    if (@failures_left.get(request.peer) else 0) > 0 {
+      @failures_left[request.peer] -= 1
+      return FakeResponse { status: 503 }
+    }
+
     match request.route {
       ["GET", "regions", "SA1", "prices", date] if request.peer == "market" => {
         expect request.header("authorization") is none
@@ -91,3 +97,5 @@ pub fn Servers.withdraw(edit self, date: Str) {
 }
 
 pub fn Servers.replace_with(edit self, take other: Servers) { self = other }
+
+pub fn Servers.fail_next(edit self, peer: Str, requests: Int) { @failures_left[peer] = requests }

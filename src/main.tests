@@ -278,6 +278,17 @@ test "a server that fails is an error, and never a day with no data" {
   })
 }
 
+test "a request gets four attempts" {
+  peer = each("market", "meter")
+  with_servers(() => {
+    publish_first_data()
+    Peers.fail_next(peer, 4)
+    expect_failure(settled_day, 1, "503")
+    Peers.fail_next(peer, 3)
+    expect net_change(settled_day) == "+6,576.00"
+  })
+}
+
 test "a wrong meter or token is an error" {
   with_servers(() => {
     expect_failure("--meter OTHER --from 2027-03-01", 1, "404")
