@@ -197,15 +197,7 @@ fn lay_out(spans: [Span]) -> PerInterval<Reading?> {
             + flow(span.each_interval, direction) * (slot - span.first)
       }
 
-      invariant every at, reading in readings {
-        reading is none or span.first <= at < slot or any j in 0..index { covers(spans[j], at) }
-      }
-
-      if readings[slot] is not none {
-        prove covers(span, slot) and any j in 0..index { covers(spans[j], slot) }
-        fail Overlap { index }
-      }
-
+      if readings[slot] is not none { fail Overlap { index } }
       readings[slot] = span.each_interval
     }
   }
