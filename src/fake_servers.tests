@@ -7,16 +7,19 @@ import server/scenarios { FakeResponse, PeerRequest, Peers }
 pub shared type Servers {
   editions: Map<Text, List<Text>> = Map(),
   readings: Map<Text, List<Text>> = Map(),
-  failures_left: Map<Text, Int> = Map(),
+  failures: Map<Text, List<u16>> = Map(),
+  attempts: Map<Text, Int> = Map(),
 }
 
 pub fn Servers.new() -> Servers { Servers {} }
 
 pub Servers is Peers {
   fn respond(edit self, request: PeerRequest) -> FakeResponse {
-    if (@failures_left.get(request.peer) else 0) > 0 {
-      @failures_left[request.peer] -= 1
-      return FakeResponse { status: 503 }
+    if @failures.get(request.peer) is some(statuses) {
+      address = "{request.route} {request.query}"
+      attempt = @attempts.get(address) else 0
+      @attempts[address] = attempt + 1
+      if statuses.get(attempt) is some(status) { return FakeResponse { status } }
     }
 
     match request.route {
@@ -98,4 +101,8 @@ pub fn Servers.withdraw(edit self, date: Str) {
 
 pub fn Servers.replace_with(edit self, take other: Servers) { self = other }
 
-pub fn Servers.fail_next(edit self, peer: Str, requests: Int) { @failures_left[peer] = requests }
+// From now on, a server answers the first attempts at each address with these statuses.
+pub fn Servers.fail_first(edit self, peer: Str, statuses: [u16]) {
+  @failures[peer] = statuses
+  @attempts = Map()
+}

@@ -282,10 +282,19 @@ test "a request gets four attempts" {
   peer = each("market", "meter")
   with_servers(() => {
     publish_first_data()
-    Peers.fail_next(peer, 4)
+    Peers.fail_first(peer, [503; 4])
     expect_failure(settled_day, 1, "503")
-    Peers.fail_next(peer, 3)
+    Peers.fail_first(peer, [503; 3])
     expect net_change(settled_day) == "+6,576.00"
+  })
+}
+
+test "a request late in a long report is still tried again" {
+  with_servers(() => {
+    publish_first_data()
+    set_peer_behavior("market", Behavior { delay: 1s })
+    Peers.fail_first("market", [503])
+    expect net_change("--meter BAT1 --from 2026-12-01") == "+6,612.00"
   })
 }
 
