@@ -298,6 +298,36 @@ test "a request late in a long report is still tried again" {
   })
 }
 
+table Hiccup  | status: u16 {
+  busy        | 429
+  bad_gateway | 502
+  unavailable | 503
+  late        | 504
+}
+
+type Hiccups = List<Hiccup> where it.size <= 3
+
+// The servers are slow, so that their trouble lasts for minutes.
+test "servers that answer each request by its fourth attempt give the same report as sound ones" (
+  at_market: Hiccups,
+  at_meter: Hiccups,
+) {
+  set_time_limit(120s)
+  with_servers(() => {
+    publish_first_data()
+    two_months = "--meter BAT1 --from 2027-01-01 --dry-run"
+    untroubled = run_command(two_months)
+    expect changes_in(untroubled).starts_with("+6,612.00")
+
+    for (peer, hiccups) in [("market", at_market), ("meter", at_meter)] {
+      set_peer_behavior(peer, Behavior { delay: 1s })
+      Peers.fail_first(peer, hiccups.map(hiccup => hiccup.status))
+    }
+
+    expect run_command(two_months) == untroubled
+  })
+}
+
 test "a wrong meter or token is an error" {
   with_servers(() => {
     expect_failure("--meter OTHER --from 2027-03-01", 1, "404")
