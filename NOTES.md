@@ -24,7 +24,7 @@ The spec is a brief, so each of these was decided here. The owner should confirm
 - A later provisional edition replaces a final price, and its day stops being final.
 - A substituted reading isn't actual, and the report counts it as estimated.
 - The table of changes lists a day if any of its intervals changed, even when the amounts cancel, or if it became or stopped being final. Confirming a price or an estimate at the same value isn't a change.
-- If any request fails, even with a 404, nothing is printed or saved. A request gets up to four attempts of 10 s, where trying again may help.
+- If any request fails, even with a 404, nothing is printed or saved. However long the report is, each request gets four attempts of 10 s if it times out, loses its connection, or gets a 429, 502, 503 or 504. It gives up sooner if the server asks it to wait more than 48 s in all.
 - A reply is refused if it has a time outside the day that was asked for, two prices for an interval in one edition, readings that overlap, or a reading that doesn't start on a multiple of its length.
 - A damaged file of saved inputs stops the run, and is never replaced. Removing it makes everything new data.
 - A run that's stopped between printing and saving leaves the next report to explain the same changes again.
