@@ -57,3 +57,9 @@ test "changes that cancel out are still listed" {
   )
   expect day_changes(swapped)[1].join("|") == "Price changes|2|0.00|0.00|0.00"
 }
+
+test "both counts of days have commas" {
+  settled = entry("2027-01-04", settled_day(), settled_day())
+  rows = earnings_table(Figures.of(List.filled(1000, settled)))
+  expect rows.lines().last() is some(total) and total.ends_with(" 1,000 of 1,000 days final")
+}
