@@ -33,7 +33,7 @@ fn earnings_table(shown: Figures) -> Text {
     row(
       "Total",
       quantities(shown.discharged, shown.charged) + amounts(shown.total.current),
-      "{shown.final_days} of {shown.entries.size.with_noun("day", "days")} final",
+      "{shown.final_days.with_commas()} of {shown.entries.size.with_noun("day", "days")} final",
     )
   )
   unicode.format_table(rows, [:left, :right, :right, :right, :right, :right])
