@@ -109,6 +109,11 @@ fn dates_to_report(options: Options, today: Date) -> List<Date> {
     }
   }
 
+  // They're in order, with none repeated.
+  claim if succeeds {
+    every at, date in result { date.day_number() == options.from.day_number() + at }
+  }
+
   last = options.to else today
   if options.from < market_time.first_date {
     fail error.other("--from is before {market_time.first_date}, when five-minute settlement began")
@@ -145,6 +150,19 @@ fn fetch_day(servers: Servers, meter_id: MeterId, date: Date) -> Day {
 }
 
 fn fetch_days(servers: Servers, meter_id: MeterId, dates: [Date]) -> Map<Date, Day> {
+  proved require dates.all_distinct(date => date)
+
+  // No date is left out, added or moved, and each has the day that was fetched for it.
+  claim if succeeds { result.keys() == dates }
+
+  claim if succeeds {
+    every date, day in result {
+      any fetch_day(_, id, asked) returned fetched {
+        id == meter_id and asked == date and fetched == day
+      }
+    }
+  }
+
   // The first failure is reported once, so the client needn't log every attempt.
   with Http = client.new_pool(quiet: true) {
     fetched = tasks.map(
@@ -152,9 +170,8 @@ fn fetch_days(servers: Servers, meter_id: MeterId, dates: [Date]) -> Map<Date, D
       max_tasks: days_fetched_at_once,
       date => (date, fetch_day(servers, meter_id, date)),
     )
-    var days = Map<Date, Day>()
-    for (date, day) in take fetched { days[date] = day }
-    days
+    prove every at, pair in fetched { pair.0 == dates[at] }
+    Map.of(fetched, pair => pair)
   }
 }
 
@@ -162,8 +179,13 @@ fn run(options: Options) {
   claim if options.is_dry_run { saved.save never called and saved.lock never called }
   claim if succeeds and not options.is_dry_run { saved.save returned _ }
 
-  claim before saved.load(_, meter_id) { meter_id == options.meter }
+  // The report is for the meter, the dates and the folder that were asked for.
+  claim before dates_to_report(asked, _) { asked.from == options.from and asked.to == options.to }
   claim before fetch_days(_, meter_id, _) { meter_id == options.meter }
+  claim before report.text(meter_id, _) { meter_id == options.meter }
+  claim before saved.load(from, meter_id) {
+    meter_id == options.meter and if options.folder is some(named) { from == named.path() }
+  }
 
   today = market_time.date_at(Clock.now())
   (dates, servers) = (dates_to_report(options, today), configured_servers()) catch e {
