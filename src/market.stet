@@ -25,6 +25,14 @@ pub fn fetch_prices(server: web.Client, date: Date) -> PerInterval<Price?> {
     }
   }
 
+  // A well-formed reply is never refused.
+  claim if fails {
+    web.Client.get_json<Editions> failed _
+      or any web.Client.get_json<Editions>(_, _) returned reply {
+        not is_well_formed(reply.editions, date)
+      }
+  }
+
   reply = server.get_json<Editions>("/regions/SA1/prices/{date}")
   prices_in(reply.editions, date)
 }

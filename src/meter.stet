@@ -37,6 +37,14 @@ pub fn fetch_readings(server: web.Client, meter: MeterId, date: Date) -> PerInte
     }
   }
 
+  // A well-formed reply is never refused.
+  claim if fails {
+    web.Client.get_json<Readings> failed _
+      or any web.Client.get_json<Readings>(_, _) returned reply {
+        not is_well_formed(reply.readings, date)
+      }
+  }
+
   start = market_time.start_of(date)
   reply = server.get_json<Readings>("/meters/{meter}/readings?from={start}&to={start + 24h}")
   readings_in(reply.readings, date)
