@@ -1,11 +1,14 @@
 // What a day's energy earned. The arithmetic is exact, and each direction is rounded once a day.
-import ./inputs { Day, Energy, Interval, Reading }
+import ./inputs { Day, Energy, Interval, Rate, Reading, units_per_wh }
 
 pub type Dollars = Decimal(2)
 
 // An exact amount is a rate's units times an energy's. This is 1,000 rate units in a cent per MWh,
 // times 6,000,000 energy units in a MWh.
 pub const exact_per_cent = 6_000_000_000
+
+// A MWh, at a dollar per MWh, is worth a dollar.
+claim Rate(1).units * 1_000_000 * units_per_wh == Dollars(1).units * exact_per_cent
 
 pub type Direction = discharging | charging
 

@@ -24,6 +24,9 @@ type Minutes = Int where it == 5 or it == 15 or it == 30, "must be 5, 15 or 30"
 type Kwh = Decimal(3) where 0 <= it <= 10_000_000
 type Quality = actual | estimated | substituted
 
+// A Kwh's units are watt-hours.
+claim Kwh(1).units == 1000
+
 // A row that's been placed among the market's intervals. It covers `count` of them.
 data Span { first: Slot, count: Count, each_interval: Reading }
   where first + count <= intervals_per_day
