@@ -53,6 +53,9 @@ fn file(folder: Path, meter: MeterId) -> Path { "{folder}/{meter}.inputs" }
 
 // Waits for any other run that's going to save in this folder.
 pub fn lock(folder: Path) -> io.Lock {
+  // A run does this before its report is printed, so it mustn't touch the saved inputs.
+  claim never uses files except [io.make_folders, io.lock]
+
   io.make_folders(folder)
   io.lock("{folder}/")
 }

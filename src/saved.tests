@@ -17,3 +17,10 @@ test "a file that's changed or cut short anywhere is refused" (position: u16, ne
   if new_byte is some(byte) { contents[at] = byte } else { contents.truncate(at) }
   expect contents == whole or decode(contents) is none
 }
+
+// The claims take the file's name as given.
+test "meters whose ids differ anywhere have their own files" (length: u8, position: u8) {
+  (before, after) = ("1".repeat(position), "1".repeat(length))
+  (one, other) = each(("1", "2"), ("1", "11"), ("-", "_"), ("a", "b"))
+  expect "{file("data", "{before}{one}{after}")}" != "{file("data", "{before}{other}{after}")}"
+}
