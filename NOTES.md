@@ -3,12 +3,18 @@
 ## Open questions about the spec
 The spec is a brief, so each of these was decided here. The owner should confirm them.
 
-1. **What do the two servers send?** The spec names no API. README.md gives the one that's assumed, which follows the habits of Australia's National Electricity Market. A real provider's would need changes to src/market.stet and src/meter.stet.
+1. **What do the two servers send?** The spec names no API. README.md gives the one that's assumed, which follows the habits of Australia's National Electricity Market. A real provider's would need changes to src/market.stet and src/meter.stet. Each reply is taken as the whole day, and other fields are ignored. So if a provider sends pages, or an empty list beside an error, the rest of the day is reported as withdrawn.
 2. **Whose day is a day?** The market's: midnight to midnight at UTC+10 all year, and not Adelaide's. So every day has 288 five-minute intervals, even when the clocks change.
 3. **If an interval's price and reading both changed, which gets the overlap?** The meter. Price changes are valued at the previous energy, and meter changes at the new price.
-4. **What if data that was reported disappears?** The spec has no cause for that. A price that's gone is a price change, and a reading that's gone is a meter change. If either comes back, it's new data.
-5. **What's the previous report, when two reports cover different days?** Each day is compared with the last report that had that day. So the previous total is for this report's days, and a day that's left out isn't a change.
+4. **What if data that was reported disappears?** The spec has no cause for that. Where an interval had both, a price that's gone is a price change, and a reading that's gone is a meter change. If either comes back, it's new data.
+5. **What's the previous report, when two reports cover different days?** Each day is compared with the last report that had that day. So the previous total is for this report's days, and a day that's left out isn't a change. If January 1 to 3 is followed by January 2 to 4, the headline isn't the difference between the two printed totals. The alternative is a fourth cause, for days that left the report.
 6. **Is anything else part of earnings?** No. They're energy at the regional spot price, without loss factors, frequency services, fees or GST.
+7. **Should each report be kept?** None is, and it counts as printed once standard output has taken it. If it's lost after that, as by `| head`, a mailer that fails or a power cut soon after `> file`, its changes are never shown again. The alternative is to save a copy beside the inputs.
+8. **Should a revision be listed if it can't change earnings yet?** It isn't. A reading that's corrected or withdrawn while its interval has no price changes the MWh columns, with no row in the table of changes. Nor is there one for a price whose interval has no reading. The alternative is a row of 0.00.
+9. **Is a day final if its readings are longer than five minutes?** Yes, and their energy is shared equally. If the battery sold it all in one price spike, the earnings are understated. The alternative is to require five-minute readings.
+10. **Can a day with a substituted reading ever be final?** Not unless an actual reading replaces it, and until then the report counts it as estimated. The alternative is to accept substitutes that will never be replaced.
+11. **Do the servers limit their rate?** It's assumed not. Four days are fetched at once, with no pause, and without a Retry-After a request's attempts are over within a second. So a limit of 50 requests a second can fail a long report. The alternative is a setting for the rate.
+12. **Should a first report have to be asked for?** It needn't be. A mistyped `--data`, another working folder or a meter's id in another case finds no saved inputs, and reports everything as new data. The alternative is to refuse without an option such as `--first`.
 
 ## Rules that must always hold
 1. The explained changes add up to the difference between reports, to the cent.
@@ -22,11 +28,11 @@ The spec is a brief, so each of these was decided here. The owner should confirm
 - An interval earns nothing until it has both a price and a reading. Provisional prices and estimates count. The MWh columns include energy that has no price yet.
 - Charging and discharging are each rounded once a day, with half a cent going away from zero. Earnings and totals are sums of those rounded amounts.
 - A later provisional edition replaces a final price, and its day stops being final.
-- A substituted reading isn't actual, and the report counts it as estimated.
-- The table of changes lists a day if any of its intervals changed, even when the amounts cancel, or if it became or stopped being final. Confirming a price or an estimate at the same value isn't a change.
+- The table of changes lists a day if an interval that had both a price and a reading changed, or another now has both, even when the amounts cancel, or if it became or stopped being final. Confirming a price or an estimate at the same value isn't a change.
 - If any request fails, even with a 404, nothing is printed or saved. However long the report is, each request gets four attempts of 10 s if it times out, loses its connection, or gets a 429, 502, 503 or 504. It gives up sooner if the server asks it to wait more than 48 s in all.
-- A reply is refused if it has a time outside the day that was asked for, two prices for an interval in one edition, readings that overlap, or a reading that doesn't start on a multiple of its length.
+- A reply is refused if it's over 16 MiB, or has a time outside the day that was asked for, two prices for an interval in one edition, readings that overlap, or a reading that doesn't start on a multiple of its length.
 - A damaged file of saved inputs stops the run, and is never replaced. Removing it makes everything new data.
 - A run that's stopped between printing and saving leaves the next report to explain the same changes again.
-- Runs that save in the same folder take turns.
+- Runs on one machine that save in the same folder take turns. On a network disk, runs on different machines may not.
+- A report's date is the day when its run began.
 - A meter's id is letters, digits, - and _.
