@@ -53,10 +53,10 @@ fn clock_face(date: Str, minutes: Int) -> Text {
 }
 
 // Adds an edition, with one price for the five-minute intervals from `first` up to `end`.
-pub fn Servers.publish(edit self, date: Str, status: Str, first: Int, end: Int, price: Str) {
+pub fn Servers.publish(edit self, date: Str, status: Str, first: Int, end: Int, price: Int) {
   rows = List.filled_by(end - first, at => {
     label = clock_face(date, (first + at + 1) * 5).replace("-", "/").replace("T", " ")
-    json.object().put("interval_end", label).raw("price", price).finish()
+    json.object().put("interval_end", label).put("price", price).finish()
   })
 
   edit editions = @editions.get_or_insert(date, [])

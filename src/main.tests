@@ -24,10 +24,10 @@ fn one_cycle() -> List<(Int, Int)> { List.filled(24, (0, 1200)) + List.filled(24
 
 // February 27 is settled, February 28 is only begun, and there's nothing yet for March 1.
 fn publish_first_data() {
-  Peers.publish("2027-02-27", "final", 0, 144, "-20")
-  Peers.publish("2027-02-27", "final", 144, 288, "250")
+  Peers.publish("2027-02-27", "final", 0, 144, -20)
+  Peers.publish("2027-02-27", "final", 144, 288, 250)
   Peers.set_readings("2027-02-27", "actual", one_cycle())
-  Peers.publish("2027-02-28", "provisional", 0, 12, "90")
+  Peers.publish("2027-02-28", "provisional", 0, 12, 90)
   Peers.set_readings("2027-02-28", "estimated", [(600, 200)])
 }
 
@@ -64,7 +64,7 @@ test "it prints each day's earnings, and why a day isn't final" {
 
 // February 27 gets a correction and new readings, and February 28 gets a second reading.
 fn publish_revisions() {
-  Peers.publish("2027-02-27", "final", 282, 288, "300")
+  Peers.publish("2027-02-27", "final", 282, 288, 300)
   var half_hours = one_cycle()
   half_hours[47] = (900, 100)
   Peers.set_readings("2027-02-27", "actual", half_hours)
@@ -152,7 +152,7 @@ test "a day that stops being final is listed once" {
     publish_first_data()
     _ = net_change(settled_day)
 
-    Peers.publish("2027-02-27", "provisional", 0, 1, "-20")
+    Peers.publish("2027-02-27", "provisional", 0, 1, -20)
     expect settled_day_changes() == [
       "2027-02-27 Report of 2027-03-01 6,000.00 576.00 6,576.00 final",
       "This report 6,000.00 576.00 6,576.00 not final",
@@ -402,7 +402,7 @@ test "a slow run doesn't undo a later run's correction" {
       () => {
         wait(2s)
         set_peer_behavior("meter", Behavior {})
-        Peers.publish("2027-02-28", "final", 0, 12, "100")
+        Peers.publish("2027-02-28", "final", 0, 12, 100)
         net_change(one_day)
       },
     )

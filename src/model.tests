@@ -77,7 +77,7 @@ pub fn Model.servers(self) -> Servers {
     for at, half in halves {
       if half.price is some(price) {
         status = if half.is_final { "final" } else { "provisional" }
-        servers.publish(date(day), status, at * 144, at * 144 + 144, "{price.dollars}")
+        servers.publish(date(day), status, at * 144, at * 144 + 144, price.dollars)
       }
 
       if half.flow is some(flow) {
