@@ -81,16 +81,24 @@ pub fn Servers.add_readings(
   half_hours: [(Int, Int)],
 ) {
   for at, (out, into) in half_hours {
-    @readings.get_or_insert(date, []).push(
-      json.object()
-        .put("start", "{clock_face(date, (first + at) * 30 + 30)}+10:30")
-        .put("minutes", 30)
-        .put("export_kwh", out)
-        .put("import_kwh", into)
-        .put("quality", quality)
-        .finish()
-    )
+    @readings.get_or_insert(date, []).push(reading(date, quality, 30, first + at, out, into))
   }
+}
+
+fn reading(date: Str, quality: Str, minutes: Int, position: Int, out: Int, into: Int) -> Text {
+  json.object()
+    .put("start", "{clock_face(date, position * minutes + 30)}+10:30")
+    .put("minutes", minutes)
+    .put("export_kwh", out)
+    .put("import_kwh", into)
+    .put("quality", quality)
+    .finish()
+}
+
+// Every five minutes has a final price of 100, and exports 1,000 kWh. So the day earns 28,800.00.
+pub fn Servers.publish_steady_day(edit self, date: Str) {
+  @publish(date, "final", 0, 288, 100)
+  @readings[date] = List.filled_by(288, at => reading(date, "actual", 5, at, 1000, 0))
 }
 
 // Both servers forget all that they had for a date.

@@ -1,8 +1,9 @@
 // These tests run the real main against fake servers. Each begins on 2027-03-01 at 09:00 UTC.
 import tasks
 import server/scenarios {
-  check_all_or_nothing, check_concurrent, start_command, Behavior, CommandResult, Peers, main_host,
-  peer_address, read_file_bytes, run_command, set_peer, set_peer_behavior, wait, write_file,
+  check_all_or_nothing, check_concurrent, read_file, start_command, Behavior, CommandResult, Peers,
+  main_host, peer_address, read_file_bytes, run_command, set_peer, set_peer_behavior, wait,
+  write_file,
 }
 import ./fake_servers
 import ./model { Model, Round }
@@ -423,5 +424,40 @@ test "a report that can't be saved exits with 4, and the next one repeats its ch
 test "of several runs at once, just one reports the change" {
   with_unreported_change(() => {
     expect tasks.map_index(3, _ => net_change(one_day)).sorted() == ["-90.00", "0.00", "0.00"]
+  })
+}
+
+// ## Copies of reports
+
+const steady_day = "--meter BAT1 --from 2026-12-01 --to 2026-12-01"
+
+fn with_steady_day(scene: fn()) {
+  with_servers(() => {
+    Peers.publish_steady_day("2026-12-01")
+    scene()
+  })
+}
+
+// It adds $200 to the steady day.
+fn publish_correction() { Peers.publish("2026-12-01", "final", 0, 1, 300) }
+
+// The name and text of each file among a meter's copies.
+fn copies(meter_id: Str = "BAT1") -> List<(Text, Text)> {
+  folder = "data/{meter_id}.reports/"
+  paths = main_host().edit_disk(disk => disk.files.keys()).filter(path => path.starts_with(folder))
+  paths.sorted().map(path => (Text(path[folder.size..]), read_file(path) else panic("it's listed")))
+}
+
+test "a report that's thrown away once it's printed can still be read" {
+  with_steady_day(() => {
+    first = run_command(steady_day)
+    publish_correction()
+    lost = run_command(steady_day)
+    last = run_command(steady_day)
+    expect copies()
+      == [("000001.txt", first.stdout), ("000002.txt", lost.stdout), ("000003.txt", last.stdout)]
+    expect changes_in(first).starts_with("+28,800.00\n")
+    expect changes_in(lost).starts_with("+200.00\n")
+    expect changes_in(last).starts_with("0.00\n")
   })
 }
