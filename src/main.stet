@@ -18,8 +18,14 @@ import ./meter { MeterId }
 import ./report
 import ./saved
 
-// A revision is never saved as reported until the report has been printed in full.
-claim before saved.save(_, _, _) { io.write_stdout returned _ }
+// A revision is never saved as reported until the report has been printed in full, and the same
+// bytes are safely in a new file, since what's printed may never be read.
+claim before saved.save(_, _, _) {
+  any io.write_stdout(printed) returned _ {
+    any io.save_new(_, kept, _) returned _ { kept == printed }
+  }
+}
+
 claim never uses files except [files.read, saved.lock, saved.save]
 
 // A run makes one report. It compares the days that were fetched with the inputs that were loaded.

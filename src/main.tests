@@ -1,9 +1,9 @@
 // These tests run the real main against fake servers. Each begins on 2027-03-01 at 09:00 UTC.
 import tasks
 import server/scenarios {
-  check_all_or_nothing, check_concurrent, read_file, start_command, Behavior, CommandResult, Peers,
-  main_host, peer_address, read_file_bytes, run_command, set_peer, set_peer_behavior, wait,
-  write_file,
+  check_all_or_nothing, check_concurrent, power_loss, read_file, start_command, Behavior,
+  CommandResult, Peers, main_host, peer_address, read_file_bytes, run_command, set_peer,
+  set_peer_behavior, wait, write_file,
 }
 import ./fake_servers
 import ./model { Model, Round }
@@ -459,5 +459,30 @@ test "a report that's thrown away once it's printed can still be read" {
     expect changes_in(first).starts_with("+28,800.00\n")
     expect changes_in(lost).starts_with("+200.00\n")
     expect changes_in(last).starts_with("0.00\n")
+  })
+}
+
+test "whatever fails, the inputs are only replaced once their whole report is kept" {
+  set_time_limit(120s)
+  has_copies = each(true, false)
+  with_unreported_change(() => {
+    if not has_copies {
+      main_host().run_function(() => io.remove_tree("data/BAT1.reports"))
+    }
+
+    (old_inputs, old_copies) = (read_file_bytes("data/BAT1.inputs"), copies())
+    name: Text = if has_copies { "000002.txt" } else { "000001.txt" }
+    with_new_copy = old_copies + [(name, run_command("{one_day} --dry-run").stdout)]
+
+    troubled = simulate(() => run_command(one_day))
+    power_loss()
+
+    // A save that's cut short can leave a hidden file, which isn't a copy.
+    kept = copies().filter(file => not file.0.starts_with("."))
+    if read_file_bytes("data/BAT1.inputs") == old_inputs {
+      expect troubled.exit_code != 0 and (kept == old_copies or kept == with_new_copy)
+    } else {
+      expect kept == with_new_copy
+    }
   })
 }
