@@ -9,7 +9,6 @@ The spec is a brief, so each of these was decided here. The owner should confirm
 4. **What if data that was reported disappears?** The spec has no cause for that. Where an interval had both, a price that's gone is a price change, and a reading that's gone is a meter change. If either comes back, it's new data.
 5. **What's the previous report, when two reports cover different days?** Each day is compared with the last report that had that day. So the previous total is for this report's days, and a day that's left out isn't a change. If January 1 to 3 is followed by January 2 to 4, the headline isn't the difference between the two printed totals. The alternative is a fourth cause, for days that left the report.
 6. **Is anything else part of earnings?** No. They're energy at the regional spot price, without loss factors, frequency services, fees or GST.
-7. **Should each report be kept?** None is, and it counts as printed once standard output has taken it. If it's lost after that, as by `| head`, a mailer that fails or a power cut soon after `> file`, its changes are never shown again. The alternative is to save a copy beside the inputs.
 8. **Should a revision be listed if it can't change earnings yet?** It isn't. A reading that's corrected or withdrawn while its interval has no price changes the MWh columns, with no row in the table of changes. Nor is there one for a price whose interval has no reading. The alternative is a row of 0.00.
 9. **Is a day final if its readings are longer than five minutes?** Yes, and their energy is shared equally. If the battery sold it all in one price spike, the earnings are understated. The alternative is to require five-minute readings.
 10. **Can a day with a substituted reading ever be final?** Not unless an actual reading replaces it, and until then the report counts it as estimated. The alternative is to accept substitutes that will never be replaced.
@@ -22,7 +21,7 @@ The spec is a brief, so each of these was decided here. The owner should confirm
 3. Charging and discharging within one interval are never netted against each other.
 4. A day is final only when every interval has both a final price and an actual reading.
 5. Energy is paid at the latest price for the time when it flowed, and none is lost or counted twice.
-6. No revision goes unseen: the saved inputs are replaced only after the report that explains them has been printed, and never in part.
+6. No revision goes unseen: the saved inputs are replaced only after the whole report that explains the change has been printed and kept, and never in part. A kept report is never changed or removed.
 
 ## Other rules
 - An interval earns nothing until it has both a price and a reading. Provisional prices and estimates count. The MWh columns include energy that has no price yet.
@@ -32,7 +31,8 @@ The spec is a brief, so each of these was decided here. The owner should confirm
 - If any request fails, even with a 404, nothing is printed or saved. However long the report is, each request gets four attempts of 10 s if it times out, loses its connection, or gets a 429, 502, 503 or 504. It gives up sooner if the server asks it to wait more than 48 s in all.
 - A reply is refused if it's over 16 MiB, or has a time outside the day that was asked for, two prices for an interval in one edition, readings that overlap, or a reading that doesn't start on a multiple of its length.
 - A damaged file of saved inputs stops the run, and is never replaced. Removing it makes everything new data.
-- A run that's stopped between printing and saving leaves the next report to explain the same changes again.
+- A run that's stopped between printing and saving leaves the next report to explain the same changes again. So two copies may explain the same change.
+- A copy's number may outgrow six digits, so 1000000.txt counts. 12.txt, 0000012.txt and a number of 2^63 or more are other names.
 - Runs on one machine that save in the same folder take turns. On a network disk, runs on different machines may not.
 - A report's date is the day when its run began.
 - A meter's id is letters, digits, - and _.

@@ -10,6 +10,7 @@ import settings
 import tasks
 import time { Date }
 import web
+import ./archive
 import ./figures
 import ./inputs { Day }
 import ./market
@@ -26,7 +27,12 @@ claim before saved.save(_, _, _) {
   }
 }
 
-claim never uses files except [files.read, saved.lock, saved.save]
+// Only a report that was printed in full is kept, and just once.
+claim before archive.keep(_, _, kept) {
+  archive.keep never called and any io.write_stdout(printed) returned _ { printed == kept.bytes }
+}
+
+claim never uses files except [files.read, saved.lock, archive.keep, saved.save]
 
 // A run makes one report. It compares the days that were fetched with the inputs that were loaded.
 claim before figures.compare(history, days) {
@@ -67,7 +73,7 @@ data Options {
   from: Date,         // the first day, as YYYY-MM-DD
   to: Date?,          // the last day (default: today)
   folder: cli.File?,  // where each report's inputs are saved (default: data)
-  is_dry_run: Bool,   // print the report, but don't save its inputs
+  is_dry_run: Bool,   // print the report, but don't keep it or save its inputs
 }
 
 Options is cli.Cli {
@@ -182,7 +188,10 @@ fn fetch_days(servers: Servers, meter_id: MeterId, dates: [Date]) -> Map<Date, D
 }
 
 fn run(options: Options) {
-  claim if options.is_dry_run { saved.save never called and saved.lock never called }
+  claim if options.is_dry_run {
+    saved.save never called and saved.lock never called and archive.keep never called
+  }
+
   claim if succeeds and not options.is_dry_run { saved.save returned _ }
 
   // The report is for the meter, the dates and the folder that were asked for.
@@ -191,6 +200,10 @@ fn run(options: Options) {
   claim before report.text(meter_id, _) { meter_id == options.meter }
   claim before saved.load(from, meter_id) {
     meter_id == options.meter and if options.folder is some(named) { from == named.path() }
+  }
+
+  claim before archive.keep(to, meter_id, _) {
+    any saved.load(from, id) returned _ { from == to and id == meter_id }
   }
 
   today = market_time.date_at(Clock.now())
@@ -213,11 +226,19 @@ fn run(options: Options) {
   }
 
   days = fetch_days(servers, options.meter, dates)
-  io.write_stdout(report.text(options.meter, figures.compare(history, days))) catch e {
+  text = report.text(options.meter, figures.compare(history, days))
+  io.write_stdout(text) catch e {
     fail Failure { problem: :output, message: "the report wasn't printed in full: {e}" }
   }
 
   if options.is_dry_run { return }
+
+  archive.keep(folder, options.meter, text) catch e {
+    fail Failure {
+      problem: :storage,
+      message: "can't keep a copy of the report, so the next report may repeat these changes: {e}",
+    }
+  }
 
   history.record(days, today)
   saved.save(folder, options.meter, history) catch e {

@@ -1,8 +1,8 @@
 // These tests run the real main against fake servers. Each begins on 2027-03-01 at 09:00 UTC.
 import tasks
 import server/scenarios {
-  check_all_or_nothing, check_concurrent, power_loss, read_file, start_command, Behavior,
-  CommandResult, Peers, main_host, peer_address, read_file_bytes, run_command, set_peer,
+  check_all_or_nothing, check_concurrent, power_loss, read_file, remove_file, start_command,
+  Behavior, CommandResult, Peers, main_host, peer_address, read_file_bytes, run_command, set_peer,
   set_peer_behavior, wait, write_file,
 }
 import ./fake_servers
@@ -355,6 +355,7 @@ test "a change that couldn't be printed is kept for the next report" {
     process = start_command(one_day)
     process.close_output()
     expect process.wait_for_exit(1m) == 3
+    expect copies().size == 1
     expect net_change(one_day) == "-90.00"
   })
 }
@@ -424,6 +425,7 @@ test "a report that can't be saved exits with 4, and the next one repeats its ch
 test "of several runs at once, just one reports the change" {
   with_unreported_change(() => {
     expect tasks.map_index(3, _ => net_change(one_day)).sorted() == ["-90.00", "0.00", "0.00"]
+    expect copies().map(file => file.1.contains("reported: -90.00")) == [false, true, false, false]
   })
 }
 
@@ -459,6 +461,52 @@ test "a report that's thrown away once it's printed can still be read" {
     expect changes_in(first).starts_with("+28,800.00\n")
     expect changes_in(lost).starts_with("+200.00\n")
     expect changes_in(last).starts_with("0.00\n")
+  })
+}
+
+test "a copy takes its meter's next number, and a dry run keeps none" {
+  with_steady_day(() => {
+    for name in ["000002.txt", "000007.txt", "notes.txt"] {
+      write_file("data/BAT1.reports/{name}", "this is {name}")
+    }
+
+    earlier = copies()
+    _ = net_change("{steady_day} --dry-run")
+    expect copies() == earlier
+
+    first = run_command(steady_day)
+    second = run_command(steady_day.replace("BAT1", "BAT2"))
+    expect copies() == [earlier[0], earlier[1], ("000008.txt", first.stdout), earlier[2]]
+    expect copies("BAT2") == [("000001.txt", second.stdout)]
+  })
+}
+
+test "a report that can't be kept exits with 4, and leaves the inputs as they were" {
+  with_steady_day(() => {
+    _ = net_change(steady_day)
+    old_inputs = read_file_bytes("data/BAT1.inputs")
+    main_host().run_function(() => io.remove_tree("data/BAT1.reports"))
+    write_file("data/BAT1.reports", "in the way")
+    publish_correction()
+
+    blocked = run_command(steady_day)
+    expect blocked.exit_code == 4 and blocked.stderr.contains("can't keep a copy of the report")
+    expect read_file_bytes("data/BAT1.inputs") == old_inputs
+
+    remove_file("data/BAT1.reports")
+    expect net_change(steady_day) == "+200.00"
+    expect copies() == [("000001.txt", blocked.stdout)]
+  })
+}
+
+test "a copy stays even if the inputs then can't be saved" {
+  with_steady_day(() => {
+    // That's room for the report, but not for its inputs.
+    main_host().edit_disk((edit disk) => disk.max_file_size = 1500)
+    run = run_command(steady_day)
+    expect run.exit_code == 4 and run.stderr.contains("can't save the inputs")
+    expect copies() == [("000001.txt", run.stdout)]
+    expect net_change("{steady_day} --dry-run") == "+28,800.00"
   })
 }
 

@@ -78,6 +78,7 @@ pub fn load(folder: Path, meter: MeterId) -> History {
 pub fn save(folder: Path, meter: MeterId, history: History) {
   // It's written in one piece, where `load` looks for it.
   claim never uses files except [io.save]
+  claim before io.save(to, _, _) { to == file(folder, meter) }
   claim if succeeds {
     any io.save(to, contents, durable) returned _ {
       to == file(folder, meter) and durable and contents == encode(history)

@@ -201,11 +201,14 @@ def check_report(text, previous, current):
         assert amounts(total[cause][1:]) == add_up(parts), cause
 
 
-def run_report():
+def run_report(copy_name):
     url = f"http://127.0.0.1:{server.server_port}"
     command = [os.environ["PROGRAM"], "--meter", "BAT1", "--from", str(FIRST), "--to", str(LAST)]
     variables = {**os.environ, "MARKET_URL": url, "METER_URL": url}
-    return subprocess.run(command, env=variables, check=True, stdout=subprocess.PIPE, text=True).stdout
+    printed = subprocess.run(command, env=variables, check=True, stdout=subprocess.PIPE).stdout
+    with open(f"data/BAT1.reports/{copy_name}", "rb") as kept:
+        assert kept.read() == printed
+    return printed.decode()
 
 
 http.server.ThreadingHTTPServer.request_queue_size = 64
@@ -215,7 +218,7 @@ rng = random.Random(1)
 
 served = {date: first_data(rng) for date in DATES}
 first = [model_day(*served[date]) for date in DATES]
-check_report(run_report(), [({}, {}, False)] * len(DATES), first)
+check_report(run_report("000001.txt"), [({}, {}, False)] * len(DATES), first)
 
 served = {date: revised(rng, *served[date]) for date in DATES}
-check_report(run_report(), first, [model_day(*served[date]) for date in DATES])
+check_report(run_report("000002.txt"), first, [model_day(*served[date]) for date in DATES])

@@ -1,0 +1,28 @@
+// Numbered copies of each meter's reports. They're only ever added to.
+import error
+import io
+import ./meter { MeterId }
+
+// The caller holds the folder's lock, so no other run can take the same number.
+pub fn keep(folder: Path, meter: MeterId, report: Str) {
+  // It can't change or remove a file, since `save_new` refuses a name that's taken.
+  claim never uses files except [files.read, io.make_folders, io.save_new]
+
+  // A power cut can't take the copy's folder away.
+  claim before io.save_new(_, _, _) { io.make_folders(_, true) returned _ }
+
+  copies: Path = "{folder}/{meter}.reports"
+  io.make_folders(copies)
+  number = highest_number(io.list_names(copies)).checked_add(1)
+    else fail error.other("{copies} has no number left")
+  io.save_new("{copies}/{name_of(number)}", report)
+}
+
+fn name_of(number: Int) -> Text { "{number.zero_pad(6)}.txt" }
+
+fn number_of(name: Str) -> Int? {
+  number = try name.trim_suffix(".txt").parse_digits(10)
+  if name == name_of(number) { number } else { none }
+}
+
+fn highest_number(names: [Text]) -> Int { names.filter_map(name => number_of(name)).max() else 0 }
