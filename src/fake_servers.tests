@@ -9,7 +9,11 @@ pub shared type Servers {
   readings: Map<Text, List<Text>> = Map(),
   failures: Map<Text, List<u16>> = Map(),
   attempts: Map<Text, Int> = Map(),
+  wrappings: Map<Text, Wrapping> = Map(),
 }
+
+// How a server sends its list: with which status, beside which fields, and how much of it.
+pub data Wrapping { status: Int = 200, fields: List<Text> = [], max_items: Size? = none }
 
 pub fn Servers.new() -> Servers { Servers {} }
 
@@ -22,10 +26,11 @@ pub Servers is Peers {
       if statuses.get(attempt) is some(status) { return FakeResponse { status } }
     }
 
+    wrapping = @wrappings.get(request.peer) else Wrapping {}
     match request.route {
       ["GET", "regions", "SA1", "prices", date] if request.peer == "market" => {
         expect request.header("authorization") is none
-        listing("editions", @editions.get(date) else [])
+        listing("editions", @editions.get(date) else [], wrapping)
       }
       ["GET", "meters", "BAT1" | "BAT2", "readings"] if request.peer == "meter" => {
         if request.header("authorization") != "Bearer placeholder" {
@@ -35,15 +40,17 @@ pub Servers is Peers {
         from = time.parse(request.query["from"]) else panic("from is a timestamp")
         expect time.parse(request.query["to"]) == from + 24h
         expect "{time.time_of_day(from)}".starts_with("14:00")
-        listing("readings", @readings.get("{time.date(from + 10h)}") else [])
+        listing("readings", @readings.get("{time.date(from + 10h)}") else [], wrapping)
       }
       else => FakeResponse { status: 404 }
     }
   }
 }
 
-fn listing(name: Str, items: [Text]) -> FakeResponse {
-  FakeResponse { body: "\{\"{name}\": [{items.join(",")}]}" }
+fn listing(name: Str, items: [Text], wrapping: Wrapping) -> FakeResponse {
+  sent = items.first_items(wrapping.max_items else items.size)
+  fields: List<Text> = ["\"{name}\": [{sent.join(",")}]"] + wrapping.fields
+  FakeResponse { status: wrapping.status, body: "\{{fields.join(",")}}" }
 }
 
 // What the clock shows this many minutes into a date, as YYYY-MM-DDTHH:MM:SS.
@@ -113,4 +120,8 @@ pub fn Servers.replace_with(edit self, take other: Servers) { self = other }
 pub fn Servers.fail_first(edit self, peer: Str, statuses: [u16]) {
   @failures[peer] = statuses
   @attempts = Map()
+}
+
+pub fn Servers.wrap_replies(edit self, peer: Str, take wrapping: Wrapping) {
+  @wrappings[peer] = wrapping
 }

@@ -5,7 +5,7 @@ import server/scenarios {
   Behavior, CommandResult, Peers, main_host, peer_address, read_file_bytes, run_command, set_peer,
   set_peer_behavior, wait, write_file,
 }
-import ./fake_servers
+import ./fake_servers { Wrapping }
 import ./model { Model, Round }
 
 with scenarios
@@ -532,5 +532,39 @@ test "whatever fails, the inputs are only replaced once their whole report is ke
     } else {
       expect kept == with_new_copy
     }
+  })
+}
+
+// ## Incomplete replies
+
+fn all_files() -> Map<Text, List<u8>> { main_host().edit_disk(disk => copy disk.files) }
+
+fn expect_steady_day_refused(reason: Str) {
+  files_before = all_files()
+  run = run_command(steady_day)
+  expect run.exit_code == 1 and run.stdout == ""
+  expect run.stderr.contains("for 2026-12-01") and run.stderr.contains(reason)
+  expect all_files() == files_before
+}
+
+test "a reply that says it's incomplete is refused, and isn't booked as a loss" {
+  (peer, wrapping, reason) = each(
+    (
+      "meter",
+      Wrapping { fields: [`"error":"database unavailable"`], max_items: 0 },
+      "database unavailable",
+    ),
+    ("meter", Wrapping { fields: [`"next":"/p2"`], max_items: 100 }, "next page"),
+    ("meter", Wrapping { status: 206 }, "206"),
+    ("market", Wrapping { fields: [`"error":{"code":7}`], max_items: 0 }, `{"code":7}`),
+  )
+  with_steady_day(() => {
+    expect net_change(steady_day) == "+28,800.00"
+    Peers.wrap_replies(peer, wrapping)
+    expect_steady_day_refused(reason)
+
+    whole = Wrapping { fields: [`"error":null`, `"next":null`, `"source":"x"`] }
+    for server in ["market", "meter"] { Peers.wrap_replies(server, whole) }
+    expect net_change(steady_day) == "0.00"
   })
 }
