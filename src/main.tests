@@ -568,3 +568,41 @@ test "a reply that says it's incomplete is refused, and isn't booked as a loss" 
     expect net_change(steady_day) == "0.00"
   })
 }
+
+table JsonValue | json: Str {
+  null          | "null"
+  no            | "false"
+  zero          | "0"
+  empty_text    | `""`
+  null_text     | `"null"`
+  empty_list    | "[]"
+  empty_object  | `{}`
+  nested        | `{"error": "inner", "next": "/inner"}`
+}
+
+type Success = Int where 200 <= it <= 299
+
+test "a reply is used just if it's a 200 with no error and no next page" (
+  status: Success?,
+  problem: JsonValue?,
+  next: JsonValue?,
+  other: JsonValue?,
+  is_from_market: Bool,
+) {
+  set_time_limit(120s)
+  var wrapping = Wrapping { status: status else 200 }
+  for (name, given) in [("error", problem), ("next", next), ("errors", other)] {
+    if given is some(value) { wrapping.fields.push("\"{name}\" : {value.json} ") }
+  }
+
+  with_unreported_change(() => {
+    (whole, files_before) = (run_command("{one_day} --dry-run"), all_files())
+    Peers.wrap_replies(if is_from_market { "market" } else { "meter" }, wrapping)
+    if wrapping.status == 200 and (problem else :null) is :null and (next else :null) is :null {
+      expect run_command(one_day) == whole
+    } else {
+      expect_failure(one_day, 1, "for 2027-02-28")
+      expect all_files() == files_before
+    }
+  })
+}
