@@ -3,7 +3,6 @@
 ## Open questions about the spec
 The spec is a brief, so each of these was decided here. The owner should confirm them.
 
-1. **What do the two servers send?** The spec names no API. README.md gives the one that's assumed, which follows the habits of Australia's National Electricity Market. A real provider's would need changes to src/market.stet and src/meter.stet. Each reply is taken as the whole day, and other fields are ignored. So if a provider sends pages, or an empty list beside an error, the rest of the day is reported as withdrawn.
 2. **Whose day is a day?** The market's: midnight to midnight at UTC+10 all year, and not Adelaide's. So every day has 288 five-minute intervals, even when the clocks change.
 3. **If an interval's price and reading both changed, which gets the overlap?** The meter. Price changes are valued at the previous energy, and meter changes at the new price.
 4. **What if data that was reported disappears?** The spec has no cause for that. Where an interval had both, a price that's gone is a price change, and a reading that's gone is a meter change. If either comes back, it's new data.

@@ -5,6 +5,7 @@ import time { Date }
 import web
 import ./inputs { PerInterval, Price, Rate, intervals_per_day }
 import ./market_time { Slot, interval_length, label_time, slot_start }
+import ./requests
 
 data Editions is Json { editions: List<Edition> }
 
@@ -20,20 +21,19 @@ data Quote { slot: Slot, edition: Int, price: Price }
 
 pub fn fetch_prices(server: web.Client, date: Date) -> PerInterval<Price?> {
   claim if succeeds {
-    any web.Client.get_json<Editions>(_, _) returned reply {
+    any requests.get_whole<Editions>(_, _) returned reply {
       are_latest_prices(result, reply.editions, date)
     }
   }
 
   // A well-formed reply is never refused.
   claim if fails {
-    web.Client.get_json<Editions> failed _
-      or any web.Client.get_json<Editions>(_, _) returned reply {
-        not is_well_formed(reply.editions, date)
-      }
+    requests.get_whole<Editions> failed _ or any requests.get_whole<Editions>(_, _) returned reply {
+      not is_well_formed(reply.editions, date)
+    }
   }
 
-  reply = server.get_json<Editions>("/regions/SA1/prices/{date}")
+  reply = requests.get_whole<Editions>(server, "/regions/SA1/prices/{date}")
   prices_in(reply.editions, date)
 }
 

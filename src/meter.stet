@@ -6,6 +6,7 @@ import web
 import ./earnings { Direction }
 import ./inputs { Energy, PerInterval, Reading, intervals_per_day, units_per_wh }
 import ./market_time { Slot, minute, slot_start }
+import ./requests
 
 // An id goes into an address and a file's name, so it's kept to characters that are plain in both.
 pub type MeterId = Text where is_meter_id(it), "must be letters, digits, - and _"
@@ -35,21 +36,21 @@ type Count = Int where 1 <= it <= 6
 
 pub fn fetch_readings(server: web.Client, meter: MeterId, date: Date) -> PerInterval<Reading?> {
   claim if succeeds {
-    any web.Client.get_json<Readings>(_, _) returned reply {
+    any requests.get_whole<Readings>(_, _) returned reply {
       is_aligned(result, reply.readings, date) and has_all_energy(result, reply.readings)
     }
   }
 
   // A well-formed reply is never refused.
   claim if fails {
-    web.Client.get_json<Readings> failed _
-      or any web.Client.get_json<Readings>(_, _) returned reply {
-        not is_well_formed(reply.readings, date)
-      }
+    requests.get_whole<Readings> failed _ or any requests.get_whole<Readings>(_, _) returned reply {
+      not is_well_formed(reply.readings, date)
+    }
   }
 
   start = market_time.start_of(date)
-  reply = server.get_json<Readings>("/meters/{meter}/readings?from={start}&to={start + 24h}")
+  reply =
+    requests.get_whole<Readings>(server, "/meters/{meter}/readings?from={start}&to={start + 24h}")
   readings_in(reply.readings, date)
 }
 
