@@ -10,7 +10,12 @@ pub shared type Servers {
   failures: Map<Text, List<u16>> = Map(),
   attempts: Map<Text, Int> = Map(),
   wrappings: Map<Text, Wrapping> = Map(),
+  limit: Limit? = none,
+  counted: Map<Text, List<Moment>> = Map(),
 }
+
+// Each server allows this many requests in each period, and answers the rest with a bare 429.
+pub data Limit { requests: Int, period: Duration }
 
 // How a server sends its list: with which status, beside which fields, and how much of it.
 pub data Wrapping { status: Int = 200, fields: List<Text> = [], max_items: Size? = none }
@@ -19,6 +24,8 @@ pub fn Servers.new() -> Servers { Servers {} }
 
 pub Servers is Peers {
   fn respond(edit self, request: PeerRequest) -> FakeResponse {
+    if not @admit(request) { return FakeResponse { status: 429 } }
+
     if @failures.get(request.peer) is some(statuses) {
       address = "{request.route} {request.query}"
       attempt = @attempts.get(address) else 0
@@ -45,6 +52,15 @@ pub Servers is Peers {
       else => FakeResponse { status: 404 }
     }
   }
+}
+
+fn Servers.admit(edit self, request: PeerRequest) -> Bool {
+  limit = @limit else return true
+  edit recent = @counted.get_or_insert(request.peer, [])
+  recent.retain(at => at.ms() / limit.period.ms() == request.at.ms() / limit.period.ms())
+  has_room = recent.size < limit.requests
+  if has_room { recent.push(request.at) }
+  has_room
 }
 
 fn listing(name: Str, items: [Text], wrapping: Wrapping) -> FakeResponse {
@@ -125,3 +141,5 @@ pub fn Servers.fail_first(edit self, peer: Str, statuses: [u16]) {
 pub fn Servers.wrap_replies(edit self, peer: Str, take wrapping: Wrapping) {
   @wrappings[peer] = wrapping
 }
+
+pub fn Servers.set_limit(edit self, limit: Limit) { @limit = limit }

@@ -5,7 +5,7 @@ import server/scenarios {
   Behavior, CommandResult, Peers, main_host, peer_address, read_file_bytes, run_command, set_peer,
   set_peer_behavior, wait, write_file,
 }
-import ./fake_servers { Wrapping }
+import ./fake_servers { Limit, Wrapping }
 import ./model { Model, Round }
 
 with scenarios
@@ -604,5 +604,18 @@ test "a reply is used just if it's a 200 with no error and no next page" (
       expect_failure(one_day, 1, "for 2027-02-28")
       expect all_files() == files_before
     }
+  })
+}
+
+// ## Rate limits
+
+test "a month is reported at twenty requests a second" {
+  set_time_limit(120s)
+  with_servers(() => {
+    for day in 1..=31 { Peers.publish_steady_day("2026-01-{day.zero_pad(2)}") }
+    Peers.set_limit(Limit { requests: 20, period: 1s })
+    run = run_command("--meter BAT1 --from 2026-01-01 --to 2026-01-31")
+    expect run.stderr == "" and run.exit_code == 0
+    expect run.stdout.contains("892,800.00  31 of 31 days final")
   })
 }
