@@ -7,15 +7,21 @@ import server/scenarios { FakeResponse, PeerRequest, Peers }
 pub shared type Servers {
   editions: Map<Text, List<Text>> = Map(),
   readings: Map<Text, List<Text>> = Map(),
-  failures: Map<Text, List<u16>> = Map(),
+  failures: Map<Text, List<FakeResponse>> = Map(),
   attempts: Map<Text, Int> = Map(),
   wrappings: Map<Text, Wrapping> = Map(),
+  arrivals: Map<Text, List<Moment>> = Map(),
   limit: Limit? = none,
   counted: Map<Text, List<Moment>> = Map(),
 }
 
 // Each server allows this many requests in each period, and answers the rest with a bare 429.
-pub data Limit { requests: Int, period: Duration }
+pub data Limit {
+  requests: Int,
+  period: Duration,
+  is_sliding: Bool = false,  // The period is counted back from each request, and not by the clock.
+  is_shared: Bool = false,   // The two servers pool their allowances.
+}
 
 // How a server sends its list: with which status, beside which fields, and how much of it.
 pub data Wrapping { status: Int = 200, fields: List<Text> = [], max_items: Size? = none }
@@ -24,13 +30,14 @@ pub fn Servers.new() -> Servers { Servers {} }
 
 pub Servers is Peers {
   fn respond(edit self, request: PeerRequest) -> FakeResponse {
+    @arrivals.get_or_insert(request.peer, []).push(request.at)
     if not @admit(request) { return FakeResponse { status: 429 } }
 
-    if @failures.get(request.peer) is some(statuses) {
+    if @failures.get(request.peer) is some(responses) {
       address = "{request.route} {request.query}"
       attempt = @attempts.get(address) else 0
       @attempts[address] = attempt + 1
-      if statuses.get(attempt) is some(status) { return FakeResponse { status } }
+      if responses.get(attempt) is some(response) { return response }
     }
 
     wrapping = @wrappings.get(request.peer) else Wrapping {}
@@ -56,9 +63,14 @@ pub Servers is Peers {
 
 fn Servers.admit(edit self, request: PeerRequest) -> Bool {
   limit = @limit else return true
-  edit recent = @counted.get_or_insert(request.peer, [])
-  recent.retain(at => at.ms() / limit.period.ms() == request.at.ms() / limit.period.ms())
-  has_room = recent.size < limit.requests
+  edit recent = @counted.get_or_insert(if limit.is_shared { "both" } else { request.peer }, [])
+  if limit.is_sliding {
+    recent.retain(at => request.at - at < limit.period)
+  } else {
+    recent.retain(at => at.ms() / limit.period.ms() == request.at.ms() / limit.period.ms())
+  }
+
+  has_room = recent.size < limit.requests * (if limit.is_shared { 2 } else { 1 })
   if has_room { recent.push(request.at) }
   has_room
 }
@@ -134,7 +146,11 @@ pub fn Servers.replace_with(edit self, take other: Servers) { self = other }
 
 // From now on, a server answers the first attempts at each address with these statuses.
 pub fn Servers.fail_first(edit self, peer: Str, statuses: [u16]) {
-  @failures[peer] = statuses
+  @answer_first(peer, statuses.map(status => FakeResponse { status }))
+}
+
+pub fn Servers.answer_first(edit self, peer: Str, responses: [FakeResponse]) {
+  @failures[peer] = responses
   @attempts = Map()
 }
 
@@ -143,3 +159,5 @@ pub fn Servers.wrap_replies(edit self, peer: Str, take wrapping: Wrapping) {
 }
 
 pub fn Servers.set_limit(edit self, limit: Limit) { @limit = limit }
+
+pub fn Servers.times_asked(self, peer: Str) -> List<Moment> { @arrivals.get(peer) else [] }

@@ -1,9 +1,9 @@
 // These tests run the real main against fake servers. Each begins on 2027-03-01 at 09:00 UTC.
 import tasks
 import server/scenarios {
-  check_all_or_nothing, check_concurrent, power_loss, read_file, remove_file, start_command,
-  Behavior, CommandResult, Peers, main_host, peer_address, read_file_bytes, run_command, set_peer,
-  set_peer_behavior, wait, write_file,
+  FakeResponse, check_all_or_nothing, check_concurrent, power_loss, read_file, remove_file,
+  start_command, Behavior, CommandResult, Peers, main_host, peer_address, read_file_bytes,
+  run_command, set_peer, set_peer_behavior, wait, write_file,
 }
 import ./fake_servers { Limit, Wrapping }
 import ./model { Model, Round }
@@ -617,5 +617,52 @@ test "a month is reported at twenty requests a second" {
     run = run_command("--meter BAT1 --from 2026-01-01 --to 2026-01-31")
     expect run.stderr == "" and run.exit_code == 0
     expect run.stdout.contains("892,800.00  31 of 31 days final")
+  })
+}
+
+// A server has to allow at least the four days that are fetched at once.
+type Allowance = Int where 4 <= it <= 30
+
+test "a limit by the second or the minute never changes a report" (
+  requests: Allowance,
+  is_by_minute: Bool,
+  is_sliding: Bool,
+  is_shared: Bool,
+) {
+  set_time_limit(120s)
+  with_servers(() => {
+    publish_first_data()
+    three_months = "--meter BAT1 --from 2026-12-01"
+    unlimited = run_command("{three_months} --dry-run")
+    expect changes_in(unlimited).starts_with("+6,612.00")
+
+    period = if is_by_minute { 1m } else { 1s }
+    Peers.set_limit(Limit { requests, period, is_sliding, is_shared })
+    expect run_command(three_months) == unlimited
+  })
+}
+
+fn refusal(retry_after_s: Int?) -> FakeResponse {
+  seconds = retry_after_s else return FakeResponse { status: 429 }
+  FakeResponse { status: 429, headers: [("retry-after", "{seconds}")] }
+}
+
+// Together they ask for less than two minutes.
+type RetryAfter = Int where 0 <= it <= 9
+type RetryAfters = List<RetryAfter?> where it.size <= 12
+
+test "a refused request is sent again, and never sooner than Retry-After says" (
+  asked: RetryAfters,
+) {
+  set_time_limit(120s)
+  peer = each("market", "meter")
+  with_servers(() => {
+    publish_first_data()
+    Peers.answer_first(peer, asked.map(seconds => refusal(seconds)))
+    expect net_change(one_day) == "+36.00"
+
+    times = Peers.times_asked(peer)
+    expect times.size == asked.size + 1
+    for at, seconds in asked { expect times[at + 1] - times[at] >= 1s * (seconds else 0) }
   })
 }
