@@ -11,7 +11,6 @@ The spec is a brief, so each of these was decided here. The owner should confirm
 8. **Should a revision be listed if it can't change earnings yet?** It isn't. A reading that's corrected or withdrawn while its interval has no price changes the MWh columns, with no row in the table of changes. Nor is there one for a price whose interval has no reading. The alternative is a row of 0.00.
 9. **Is a day final if its readings are longer than five minutes?** Yes, and their energy is shared equally. If the battery sold it all in one price spike, the earnings are understated. The alternative is to require five-minute readings.
 10. **Can a day with a substituted reading ever be final?** Not unless an actual reading replaces it, and until then the report counts it as estimated. The alternative is to accept substitutes that will never be replaced.
-11. **Do the servers limit their rate?** It's assumed not. Four days are fetched at once, with no pause, and without a Retry-After a request's attempts are over within a second. So a limit of 50 requests a second can fail a long report. The alternative is a setting for the rate.
 12. **Should a first report have to be asked for?** It needn't be. A mistyped `--data`, another working folder or a meter's id in another case finds no saved inputs, and reports everything as new data. The alternative is to refuse without an option such as `--first`.
 
 ## Rules that must always hold
@@ -21,13 +20,17 @@ The spec is a brief, so each of these was decided here. The owner should confirm
 4. A day is final only when every interval has both a final price and an actual reading.
 5. Energy is paid at the latest price for the time when it flowed, and none is lost or counted twice.
 6. No revision goes unseen: the saved inputs are replaced only after the whole report that explains the change has been printed and kept, and never in part. A kept report is never changed or removed.
+7. A run that fails at a server changes nothing that's saved.
+8. Waiting and trying again never change a report.
 
 ## Other rules
 - An interval earns nothing until it has both a price and a reading. Provisional prices and estimates count. The MWh columns include energy that has no price yet.
 - Charging and discharging are each rounded once a day, with half a cent going away from zero. Earnings and totals are sums of those rounded amounts.
 - A later provisional edition replaces a final price, and its day stops being final.
 - The table of changes lists a day if an interval that had both a price and a reading changed, or another now has both, even when the amounts cancel, or if it became or stopped being final. Confirming a price or an estimate at the same value isn't a change.
-- If any request fails, even with a 404, nothing is printed or saved. However long the report is, each request gets four attempts of 10 s if it times out, loses its connection, or gets a 429, 502, 503 or 504. It gives up sooner if the server asks it to wait more than 48 s in all.
+- If any request fails, even with a 404, nothing is printed or saved. However long the report is, each request gets four attempts of 10 s if it times out, loses its connection, or gets a 502, 503 or 504. It gives up sooner if those ask it to wait more than 48 s in all. A 429 starts both counts again.
+- A request's two minutes begin at its first 429. Its pauses double from 0.15 s to 4 s, unless Retry-After asks for more, and it's tried once more as the time ends. A 429 that's too damaged to show its Retry-After, as by bad gzip, fails the run at once.
+- While any request is waiting out a 429, no new one goes to either server. Four days are fetched at once, so a limit of under four requests a minute for each server can still fail a run.
 - A reply is refused if it's over 16 MiB, or has a time outside the day that was asked for, two prices for an interval in one edition, readings that overlap, or a reading that doesn't start on a multiple of its length.
 - A damaged file of saved inputs stops the run, and is never replaced. Removing it makes everything new data.
 - A run that's stopped between printing and saving leaves the next report to explain the same changes again. So two copies may explain the same change.

@@ -104,12 +104,9 @@ fn configured_servers() -> Servers {
     none
   }
 
-  // A budget of retries would run out partway through a long report. The servers don't need its
-  // protection, since few days are fetched at once and the first request to give up ends the run.
-  retry = web.Retry { budget: false }
   Servers {
-    market: web.Client { site: web.site(market_url), retry },
-    meter: web.Client { site: web.site(meter_url), auth, retry },
+    market: web.Client { site: web.site(market_url) },
+    meter: web.Client { site: web.site(meter_url), auth },
   }
 }
 

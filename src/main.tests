@@ -666,3 +666,74 @@ test "a refused request is sent again, and never sooner than Retry-After says" (
     for at, seconds in asked { expect times[at + 1] - times[at] >= 1s * (seconds else 0) }
   })
 }
+
+test "a year is reported at five requests a second, in little more time than that takes" {
+  set_time_limit(120s)
+  is_sliding = each(false, true)
+  with_servers(() => {
+    Peers.set_limit(Limit { requests: 5, period: 1s, is_sliding })
+    Peers.publish_steady_day("2026-12-01")
+    expect net_change("--meter BAT1 --from 2026-01-01 --to 2026-12-31") == "+28,800.00"
+    expect time_spent_asking("market") < 100s
+  })
+}
+
+test "a refused request isn't starved by later ones that would use up each minute's allowance" {
+  with_steady_day(() => {
+    Peers.set_limit(Limit { requests: each(4, 10), period: 1m })
+    expect net_change("--meter BAT1 --from 2026-12-01") == "+28,800.00"
+  })
+}
+
+fn time_spent_asking(peer: Str) -> Duration {
+  times = Peers.times_asked(peer)
+  times[times.size - 1] - times[0]
+}
+
+test "servers that never refuse are asked for four days at a time, with no pause" {
+  with_servers(() => {
+    set_peer_behavior("market", Behavior { delay: 1s })
+    _ = net_change("--meter BAT1 --from 2027-02-01 --to 2027-02-12")
+    expect Peers.times_asked("meter").size == 12 and time_spent_asking("meter") < 2200ms
+  })
+}
+
+test "a Retry-After beyond two minutes fails the run at once" {
+  asked = each("121", "300", "99999999999999999999", "Mon, 01 Mar 2027 10:00:00 GMT")
+  with_steady_day(() => {
+    Peers.answer_first("market", [FakeResponse { status: 429, headers: [("retry-after", asked)] }])
+    started = Clock.monotonic()
+    expect_steady_day_refused("429")
+    expect Peers.times_asked("market").size == 1 and Clock.monotonic() - started < 1s
+  })
+}
+
+test "the two minutes are for all of a request's waits together" {
+  with_steady_day(() => {
+    Peers.answer_first("meter", [refusal(70), refusal(70)])
+    expect_steady_day_refused("429")
+    expect Peers.times_asked("meter").size == 2
+
+    Peers.answer_first("meter", [refusal(120)])
+    expect net_change(steady_day) == "+28,800.00"
+  })
+}
+
+test "a request that's always refused is tried for two minutes, and 150 times at most" {
+  cycle: List<u16> = each([429], [429, 503], [429, 503, 503, 503])
+  with_steady_day(() => {
+    Peers.fail_first("market", List.filled_by(200, at => cycle[at % cycle.size]))
+    expect_steady_day_refused("429")
+    expect Peers.times_asked("market").size <= 150 and 2m <= time_spent_asking("market") < 122s
+  })
+}
+
+test "a request that fails ends the run at once, even while others are waiting" {
+  with_servers(() => {
+    set_peer("market", :status(429))
+    set_peer_behavior("meter", Behavior { response: :status(404), delay: 5s })
+    started = Clock.monotonic()
+    expect_failure(three_days, 1, "404")
+    expect Clock.monotonic() - started < 6s
+  })
+}

@@ -3,16 +3,18 @@ import error
 import json { Json, RawJson }
 import system
 import web
+import ./retries
 
 const json_request = web.Request {
   headers: [("accept", "application/json")],
   decompress: true,
   allow_close_delimited: true,  // An object that was cut short doesn't parse.
+  truncate_body: true,          // Otherwise a 429 whose body breaks off would lose its Retry-After.
 }
 
 // Whatever a reply leaves out reads as withdrawn, so one that says it's incomplete is refused.
 pub fn get_whole<T: Json + Owned>(server: web.Client, path: Url) -> T {
-  response = server.request(path, json_request)
+  response = retries.send(server, path, json_request).require_success(json_request)
   check_whole(response)
   response.parse_json<T>()
 }
@@ -27,6 +29,8 @@ fn check_whole(response: web.Response) {
   if response.status != 200 {
     fail error.other("the reply's status is {response.status}, not 200")
   }
+
+  if response.truncated { fail error.other("the response was too large") }
 
   caveats = response.parse_json<Caveats>()
   if caveats.error is some(problem) and problem.text() != "null" {
