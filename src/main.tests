@@ -290,6 +290,27 @@ test "a request gets four attempts" {
   })
 }
 
+test "a 408 or a 500 gets four attempts too" {
+  status: u16 = each(408, 500)
+  with_steady_day(() => {
+    Peers.fail_first("meter", [status; 9])
+    expect_steady_day_refused("{status}")
+    expect Peers.times_asked("meter").size == 4
+
+    Peers.fail_first("meter", [500, 408, 503])
+    expect net_change(steady_day) == "+28,800.00"
+  })
+}
+
+test "a 429 neither uses up another failure's attempts nor lends it two minutes" {
+  (status, attempts) = each((u16(404), 1), (501, 1), (503, 4))
+  with_steady_day(() => {
+    Peers.fail_first("meter", List.filled(5, u16(429)) + List.filled(9, status))
+    expect_steady_day_refused("{status}")
+    expect Peers.times_asked("meter").size == 5 + attempts
+  })
+}
+
 test "a request late in a long report is still tried again" {
   with_servers(() => {
     publish_first_data()
@@ -299,11 +320,13 @@ test "a request late in a long report is still tried again" {
   })
 }
 
-table Hiccup  | status: u16 {
-  busy        | 429
-  bad_gateway | 502
-  unavailable | 503
-  late        | 504
+table Hiccup   | status: u16 {
+  slow_request | 408
+  busy         | 429
+  broken       | 500
+  bad_gateway  | 502
+  unavailable  | 503
+  late         | 504
 }
 
 type Hiccups = List<Hiccup> where it.size <= 3

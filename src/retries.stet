@@ -22,7 +22,12 @@ pub fn send(server: web.Client, path: Url, request: web.Request) -> web.SendResu
 
   // A budget of retries would run out partway through a long report. The servers don't need its
   // protection, since few days are fetched at once and the first request to give up ends the run.
-  retry = web.Retry { max_attempts: attempts_per_round, statuses: [502, 503, 504], budget: false }
+  retry = web.Retry {
+    max_attempts: attempts_per_round,
+    statuses: [408, 500, 502, 503, 504],
+    budget: false,
+  }
+
   client = web.Client { ..server, retry }
 
   if not backlog_shrank.wait_until(() => Backlog.is_empty()) { return :canceled(none) }
