@@ -261,6 +261,30 @@ test "a wrong option or setting exits with 2" {
     expect_failure("--meter ../BAT1 --from 2027-02-27", 2, "must be letters, digits, - and _")
     expect_failure("MARKET_URL= {three_days}", 2, "MARKET_URL")
     expect_failure("METER_URL=nowhere {three_days}", 2, "METER_URL")
+    expect_failure("METER_TOKEN='Bearer placeholder' {three_days}", 2, "Set it to just the token")
+  })
+}
+
+test "a token for plain http to another machine is refused, with advice that a user can follow" {
+  address = each("http://meter.example", "http://192.0.2.1:8080/api", "http://localhost.example")
+  with_servers(() => {
+    expect run_command("METER_URL={address} {three_days}") == CommandResult {
+      exit_code: 2,
+      stderr: "battery-revenue: METER_TOKEN needs METER_URL to be https, or on this machine\n",
+    }
+
+    expect Peers.times_asked("market").is_empty()
+  })
+}
+
+test "a redirect is refused, with no advice that's meant for a programmer" {
+  with_servers(() => {
+    set_peer("market", :status(301))
+    expect_failure(
+      settled_day,
+      1,
+      "2027-02-27: the reply is a redirect (301), which isn't followed\n",
+    )
   })
 }
 
