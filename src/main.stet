@@ -99,6 +99,10 @@ fn configured_servers() -> Servers {
   market_url = settings.url("MARKET_URL") else fail error.other("MARKET_URL isn't set")
   meter_url = settings.url("METER_URL") else fail error.other("METER_URL isn't set")
   auth = if settings.has("METER_TOKEN") {
+    _ = web.origin_for_secrets(meter_url) catch _ {
+      fail error.other("METER_TOKEN needs METER_URL to be https, or on this machine")
+    }
+
     web.bearer_from_env("METER_TOKEN", meter_url)
   } else {
     none

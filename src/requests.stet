@@ -14,7 +14,14 @@ const json_request = web.Request {
 
 // Whatever a reply leaves out reads as withdrawn, so one that says it's incomplete is refused.
 pub fn get_whole<T: Json + Owned>(server: web.Client, path: Url) -> T {
-  response = retries.send(server, path, json_request).require_success(json_request)
+  sent = retries.send(server, path, json_request)
+
+  // The library's own message for this names an option that a user can't set.
+  if sent.status() is some(status) and status is 301 | 302 | 303 | 307 | 308 {
+    fail error.other("the reply is a redirect ({status}), which isn't followed")
+  }
+
+  response = sent.require_success(json_request)
   check_whole(response)
   response.parse_json<T>()
 }
