@@ -1,17 +1,7 @@
 # Notes
 
 ## Open questions about the spec
-The spec is a brief, so each of these was decided here. The owner should confirm them.
-
-2. **Whose day is a day?** The market's: midnight to midnight at UTC+10 all year, and not Adelaide's. So every day has 288 five-minute intervals, even when the clocks change.
-3. **If an interval's price and reading both changed, which gets the overlap?** The meter. Price changes are valued at the previous energy, and meter changes at the new price.
-4. **What if data that was reported disappears?** The spec has no cause for that. Where an interval had both, a price that's gone is a price change, and a reading that's gone is a meter change. If either comes back, it's new data.
-5. **What's the previous report, when two reports cover different days?** Each day is compared with the last report that had that day. So the previous total is for this report's days, and a day that's left out isn't a change. If January 1 to 3 is followed by January 2 to 4, the headline isn't the difference between the two printed totals. The alternative is a fourth cause, for days that left the report.
-6. **Is anything else part of earnings?** No. They're energy at the regional spot price, without loss factors, frequency services, fees or GST.
-8. **Should a revision be listed if it can't change earnings yet?** It isn't. A reading that's corrected or withdrawn while its interval has no price changes the MWh columns, with no row in the table of changes. Nor is there one for a price whose interval has no reading. The alternative is a row of 0.00.
-9. **Is a day final if its readings are longer than five minutes?** Yes, and their energy is shared equally. If the battery sold it all in one price spike, the earnings are understated. The alternative is to require five-minute readings.
-10. **Can a day with a substituted reading ever be final?** Not unless an actual reading replaces it, and until then the report counts it as estimated. The alternative is to accept substitutes that will never be replaced.
-12. **Should a first report have to be asked for?** It needn't be. A mistyped `--data`, another working folder or a meter's id in another case finds no saved inputs, and reports everything as new data. The alternative is to refuse without an option such as `--first`.
+None.
 
 ## Rules that must always hold
 1. The explained changes add up to the difference between reports, to the cent.
@@ -24,6 +14,15 @@ The spec is a brief, so each of these was decided here. The owner should confirm
 8. Waiting and trying again never change a report.
 
 ## Other rules
+- A day is the market's: midnight to midnight at UTC+10 all year, and not Adelaide's. So every day has 288 five-minute intervals, even when the clocks change.
+- Earnings are energy at the regional spot price, without loss factors, frequency services, fees or GST.
+- If an interval's price and reading both changed, the meter gets the overlap. Price changes are valued at the previous energy, and meter changes at the new price.
+- Where an interval had both, a price that's gone is a price change, and a reading that's gone is a meter change. If either comes back, it's new data.
+- Each day is compared with the last report that had that day. So the previous total is for this report's days, and a day that's left out isn't a change. If January 1 to 3 is followed by January 2 to 4, the headline isn't the difference between the two printed totals.
+- A revision that can't change earnings yet isn't listed. A reading that's corrected or withdrawn while its interval has no price changes the MWh columns, with no row in the table of changes. Nor is there one for a price whose interval has no reading.
+- A day can be final with readings that are longer than five minutes. Their energy is shared equally, even if the battery sold it all in one price spike.
+- A day with a substituted reading isn't final until an actual reading replaces it. Until then, the report counts it as estimated.
+- A first report needn't be asked for. A mistyped `--data`, another working folder or a meter's id in another case finds no saved inputs, and reports everything as new data.
 - An interval earns nothing until it has both a price and a reading. Provisional prices and estimates count. The MWh columns include energy that has no price yet.
 - Charging and discharging are each rounded once a day, with half a cent going away from zero. Earnings and totals are sums of those rounded amounts.
 - A later provisional edition replaces a final price, and its day stops being final.
