@@ -28,7 +28,7 @@ None.
 - A later provisional edition replaces a final price, and its day stops being final.
 - The table of changes lists a day if an interval that had both a price and a reading changed, or another now has both, even when the amounts cancel, or if it became or stopped being final. Confirming a price or an estimate at the same value isn't a change.
 - If any request fails, even with a 404, nothing is printed or saved. However long the report is, each request gets four attempts of 10 s if it times out, loses its connection, or gets a 408, 500, 502, 503 or 504. It gives up sooner if those ask it to wait more than 48 s in all. A 429 starts both counts again.
-- A request's two minutes begin at its first 429. Its pauses double from 0.15 s to 4 s, unless Retry-After asks for more, and it's tried once more as the time ends. A 429 that's too damaged to show its Retry-After, as by bad gzip, fails the run at once.
+- A request's two minutes begin at its first 429. Its pauses grow from 0.21 s to 4 s, unless Retry-After asks for more, and it's tried once more as the time ends. A 429 that's too damaged to show its Retry-After, as by bad gzip, fails the run at once.
 - While any request is waiting out a 429, no new one goes to either server. Four days are fetched at once, so a limit of under four requests a minute for each server can still fail a run.
 - A reply is refused if it's over 16 MiB, or has a time outside the day that was asked for, two prices for an interval in one edition, readings that overlap, or a reading that doesn't start on a multiple of its length.
 - A damaged file of saved inputs stops the run, and is never replaced. Removing it makes everything new data.

@@ -716,9 +716,10 @@ test "a refused request is sent again, and never sooner than Retry-After says" (
 
 test "a year is reported at five requests a second, in little more time than that takes" {
   set_time_limit(120s)
+  (requests, period) = each((5, 1s), (1, 200ms))
   is_sliding = each(false, true)
   with_servers(() => {
-    Peers.set_limit(Limit { requests: 5, period: 1s, is_sliding })
+    Peers.set_limit(Limit { requests, period, is_sliding })
     Peers.publish_steady_day("2026-12-01")
     expect net_change("--meter BAT1 --from 2026-01-01 --to 2026-12-31") == "+28,800.00"
     expect time_spent_asking("market") < 100s

@@ -1,5 +1,4 @@
 // Trying a request again. The HTTP client handles brief failures, and a 429 is waited out here.
-import backoff
 import tasks
 import web
 
@@ -12,10 +11,13 @@ const max_attempts = 150
 const attempts_per_round = 4
 const max_rounds = max_attempts / attempts_per_round
 
-// The first three pauses just outlast a limit by the second. The longest is enough to make the
-// rounds last for two minutes.
-const first_pause = 150ms
-const longest_pause = 4s
+// The short pauses suit a limit that spaces requests out, and together just outlast one by the
+// second. The long ones make the rounds last for two minutes.
+table usual_pause(refusals: Int) -> Duration {
+  1..=5 => 210ms
+  6     => 2s
+  else  => 4s
+}
 
 pub fn send(server: web.Client, path: Url, request: web.Request) -> web.SendResult {
   claim web.Http.send.calls.size <= 150
@@ -62,7 +64,7 @@ fn pause_after(refusals: Int, asked: Duration, time_left: Duration) -> Duration?
   claim if result is some(pause) { asked <= pause <= time_left }
 
   if time_left <= 0s or asked > time_left { return none }
-  min(max(asked, backoff.delay_after(refusals, first_pause, longest_pause)), time_left)
+  min(max(asked, usual_pause(refusals)), time_left)
 }
 
 // The requests that are waiting out a 429. New ones wait until it's empty, or they could use up
