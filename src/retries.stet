@@ -41,6 +41,9 @@ pub fn send(server: web.Client, path: Url, request: web.Request) -> web.SendResu
   deadline = Clock.monotonic() + patience
   var time_left = patience
   for refusals in 1..max_rounds {
+    // Each refusal so far has ended one round.
+    invariant web.Http.send.calls.size <= refusals * attempts_per_round
+
     pause = pause_after(refusals, web.retry_wait(sent), time_left) else break
     if tasks.sleep(pause) is not :woke { break }
 
