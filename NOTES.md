@@ -12,13 +12,15 @@ None.
 6. No revision goes unseen: the saved inputs are replaced only after the whole report that explains the change has been printed and kept, and never in part. A kept report is never changed or removed.
 7. A run that fails at a server changes nothing that's saved.
 8. Waiting and trying again never change a report.
+9. `--since N` compares with exactly the inputs as report N left them, whatever has run or been killed since, or else refuses. It changes no file.
+10. The detail has every changed interval that's counted, and no other, and adds up to each day's price changes and meter changes to the cent, in all three columns.
 
 ## Other rules
 - A day is the market's: midnight to midnight at UTC+10 all year, and not Adelaide's. So every day has 288 five-minute intervals, even when the clocks change.
 - Earnings are energy at the regional spot price, without loss factors, frequency services, fees or GST.
 - If an interval's price and reading both changed, the meter gets the overlap. Price changes are valued at the previous energy, and meter changes at the new price.
 - Where an interval had both, a price that's gone is a price change, and a reading that's gone is a meter change. If either comes back, it's new data.
-- Each day is compared with the last report that had that day. So the previous total is for this report's days, and a day that's left out isn't a change. If January 1 to 3 is followed by January 2 to 4, the headline isn't the difference between the two printed totals.
+- Each day is compared with the last report that had that day, or with `--since N`, the last up to and including N. So the previous total is for this report's days, and a day that's left out isn't a change. If January 1 to 3 is followed by January 2 to 4, the headline isn't the difference between the two printed totals.
 - A revision that can't change earnings yet isn't listed. A reading that's corrected or withdrawn while its interval has no price changes the MWh columns, with no row in the table of changes. Nor is there one for a price whose interval has no reading.
 - A day can be final with readings that are longer than five minutes. Their energy is shared equally, even if the battery sold it all in one price spike.
 - A day with a substituted reading isn't final until an actual reading replaces it. Until then, the report counts it as estimated.
@@ -31,8 +33,12 @@ None.
 - A request's two minutes begin at its first 429. Its pauses grow from 0.21 s to 4 s, unless Retry-After asks for more, and it's tried once more as the time ends. A 429 that's too damaged to show its Retry-After, as by bad gzip, fails the run at once.
 - While any request is waiting out a 429, no new one goes to either server. Four days are fetched at once, so a limit of under four requests a minute for each server can still fail a run.
 - A reply is refused if it's over 16 MiB, or has a time outside the day that was asked for, two prices for an interval in one edition, readings that overlap, or a reading that doesn't start on a multiple of its length.
-- A damaged file of saved inputs stops the run, and is never replaced. Removing it makes everything new data.
-- A run that's stopped between printing and saving leaves the next report to explain the same changes again. So two copies may explain the same change.
+- A damaged file of saved inputs stops the run, and is never replaced. Removing it makes everything new data. `--since` doesn't read that file, so earlier reports can still be named, but later ones know nothing of the days that it had.
+- A run that's stopped between printing and saving leaves the next report to explain the same changes again. So two copies may explain the same change. `--since` may refuse the stopped report, and never counts it among those that came before a later one.
+- A report can be named only while its copy is there, exactly as it was printed. Removing or editing a copy doesn't affect any other report, and the days that it had still count as reported for later ones.
+- `--since N` is refused if any of N's inputs are missing or damaged, even for a day that isn't asked for. Such damage doesn't stop an ordinary run, whose own report can be named.
+- The N of `--since` is digits alone, so `+2` and `2.0` exit with 2. A number that's too large for any report exits with 4.
+- In the detail, a price or a reading that's gone is valued at zero. A Meter row shows `old -> new` only for the direction that changed.
 - A copy's number may outgrow six digits, so 1000000.txt counts. 12.txt, 0000012.txt and a number of 2^63 or more are other names.
 - Runs on one machine that save in the same folder take turns. On a network disk, runs on different machines may not.
 - A report's date is the day when its run began.
