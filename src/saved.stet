@@ -2,8 +2,8 @@
 import bytes { Bytes }
 import error
 import io
-import sha256
 import time { Date }
+import ./hashed
 import ./inputs { Day }
 import ./meter { MeterId }
 
@@ -45,9 +45,6 @@ pub fn History.record(edit self, take days: Map<Date, Day>, today: Date) {
     spec done += 1
   }
 }
-
-// The file begins with a hash of the rest. Otherwise damage could pass for a revision.
-const hash_size = 32
 
 fn file(folder: Path, meter: MeterId) -> Path { "{folder}/{meter}.inputs" }
 
@@ -91,12 +88,7 @@ pub fn save(folder: Path, meter: MeterId, history: History) {
 fn encode(history: History) -> List<u8> {
   claim if decode(result) returns decoded { decoded == history }
 
-  body = bytes.encode(history)
-  concat([sha256.sha256(body), body])
+  hashed.wrap(bytes.encode(history))
 }
 
-fn decode(contents: [u8]) -> History? {
-  hash = try contents.slice(0, hash_size)
-  body = contents[hash_size..]
-  if hash == sha256.sha256(body) { bytes.try_decode<History>(body) } else { none }
-}
+fn decode(contents: [u8]) -> History? { bytes.try_decode<History>(try hashed.unwrap(contents)) }
