@@ -3,18 +3,24 @@ import error
 import io
 import ./meter { MeterId }
 
+fn home(folder: Path, meter: MeterId) -> Path { "{folder}/{meter}.reports" }
+
 // The caller holds the folder's lock, so no other run can take the same number.
-pub fn keep(folder: Path, meter: MeterId, report: Str) {
+pub fn next_number(folder: Path, meter: MeterId) -> Int {
+  copies = home(folder, meter)
+  names = io.list_names(copies) catch io.Error { reason: :missing, .. } { return 1 }
+  highest_number(names).checked_add(1) else fail error.other("{copies} has no number left")
+}
+
+pub fn keep(folder: Path, meter: MeterId, number: Int, report: Str) {
   // It can't change or remove a file, since `save_new` refuses a name that's taken.
   claim never uses files except [files.read, io.make_folders, io.save_new]
 
   // A power cut can't take the copy's folder away.
   claim before io.save_new(_, _, _) { io.make_folders(_, true) returned _ }
 
-  copies: Path = "{folder}/{meter}.reports"
+  copies = home(folder, meter)
   io.make_folders(copies)
-  number = highest_number(io.list_names(copies)).checked_add(1)
-    else fail error.other("{copies} has no number left")
   io.save_new("{copies}/{name_of(number)}", report)
 }
 

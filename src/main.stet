@@ -18,6 +18,7 @@ import ./market_time
 import ./meter { MeterId }
 import ./report
 import ./saved
+import ./snapshots
 
 // A revision is never saved as reported until the report has been printed in full, and the same
 // bytes are safely in a new file, since what's printed may never be read.
@@ -28,11 +29,42 @@ claim before saved.save(_, _, _) {
 }
 
 // Only a report that was printed in full is kept, and just once.
-claim before archive.keep(_, _, kept) {
+claim before archive.keep(_, _, _, kept) {
   archive.keep never called and any io.write_stdout(printed) returned _ { printed == kept.bytes }
 }
 
-claim never uses files except [files.read, saved.lock, archive.keep, saved.save]
+// Wherever a run is stopped, a copy never has the snapshot of an earlier report with its number.
+claim before archive.keep(folder, meter_id, number, _) {
+  snapshots.forget(folder, meter_id, number) returned _
+}
+
+// The only snapshot that's ever removed is one whose number is free.
+claim before snapshots.forget(folder, meter_id, number) {
+  io.write_stdout returned _ and any archive.next_number(from, id) returned free {
+    from == folder and id == meter_id and free == number
+  }
+}
+
+// A snapshot has the number and the text of the copy that was just kept.
+claim before snapshots.save(folder, meter_id, number, text, _) {
+  archive.keep(folder, meter_id, number, text) returned _
+}
+
+// Every report whose inputs are saved has a snapshot of exactly those inputs.
+claim before saved.save(folder, meter_id, history) {
+  any snapshots.save(to, id, _, _, snapshot) returned _ {
+    to == folder and id == meter_id and identical(snapshot, history)
+  }
+}
+
+claim never uses files except [
+  files.read,
+  saved.lock,
+  snapshots.forget,
+  archive.keep,
+  snapshots.save,
+  saved.save,
+]
 
 // A run makes one report. It compares the days that were fetched with the inputs that were loaded.
 claim before figures.compare(history, days) {
@@ -188,6 +220,14 @@ fn fetch_days(servers: Servers, meter_id: MeterId, dates: [Date]) -> Map<Date, D
   }
 }
 
+// Returns the report's number.
+fn keep_copy(folder: Path, meter_id: MeterId, text: Str) -> Int {
+  number = archive.next_number(folder, meter_id)
+  snapshots.forget(folder, meter_id, number)
+  archive.keep(folder, meter_id, number, text)
+  number
+}
+
 fn run(options: Options) {
   claim if options.is_dry_run {
     saved.save never called and saved.lock never called and archive.keep never called
@@ -203,7 +243,7 @@ fn run(options: Options) {
     meter_id == options.meter and if options.folder is some(named) { from == named.path() }
   }
 
-  claim before archive.keep(to, meter_id, _) {
+  claim before archive.keep(to, meter_id, _, _) {
     any saved.load(from, id) returned _ { from == to and id == meter_id }
   }
 
@@ -234,7 +274,7 @@ fn run(options: Options) {
 
   if options.is_dry_run { return }
 
-  archive.keep(folder, options.meter, text) catch e {
+  number = keep_copy(folder, options.meter, text) catch e {
     fail Failure {
       problem: :storage,
       message: "can't keep a copy of the report, so the next report may repeat these changes: {e}",
@@ -242,7 +282,10 @@ fn run(options: Options) {
   }
 
   history.record(days, today)
-  saved.save(folder, options.meter, history) catch e {
+  {
+    snapshots.save(folder, options.meter, number, text, history)
+    saved.save(folder, options.meter, history)
+  } catch e {
     fail Failure {
       problem: :storage,
       message: "can't save the inputs, so the next report may repeat these changes: {e}",

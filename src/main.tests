@@ -433,7 +433,14 @@ test "whatever fails, a change is printed before it's forgotten" {
 
 test "whatever fails, the saved inputs are the old ones or the new ones" {
   set_time_limit(120s)
-  with_unreported_change(() => check_all_or_nothing(one_day, reads: ["{one_day} --dry-run"]))
+  with_unreported_change(
+    () => check_all_or_nothing(
+      one_day,
+      reads: ["{one_day} --dry-run"],
+      // A report that's stopped before saving may have no snapshot. The next has a new number.
+      ignored_files: ["data/BAT1.snapshots/000002.snapshot"],
+    )
+  )
 }
 
 test "two runs at once act as if one ran after the other" {
@@ -579,6 +586,19 @@ test "whatever fails, the inputs are only replaced once their whole report is ke
     } else {
       expect kept == with_new_copy
     }
+  })
+}
+
+test "the inputs aren't replaced unless the report's snapshot is saved" {
+  with_steady_day(() => {
+    _ = net_change(steady_day)
+    old_inputs = read_file_bytes("data/BAT1.inputs")
+    parts = all_files().keys().filter(path => path.ends_with(".part"))
+    main_host().edit_disk((edit disk) => disk.denied = parts)
+
+    run = run_command(one_day)
+    expect run.exit_code == 4 and run.stderr.contains("can't save the inputs")
+    expect read_file_bytes("data/BAT1.inputs") == old_inputs
   })
 }
 

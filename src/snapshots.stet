@@ -37,8 +37,20 @@ fn file(snapshots: Path, number: Int) -> Path { "{snapshots}/{number.zero_pad(6)
 // Parts are beside the snapshots, so that saving one also syncs the names that a killed run left.
 fn part_file(snapshots: Path, hash: Hash) -> Path { "{snapshots}/{codec.hex(hash)}.part" }
 
+// Removes the snapshot of any earlier report with this number, whose copy a user has removed.
+pub fn forget(folder: Path, meter: MeterId, number: Int) {
+  claim never uses files except [io.remove]
+  claim before io.remove(removed, _) { removed == file(home(folder, meter), number) }
+  claim if succeeds { io.remove(_, true) returned _ }
+
+  io.remove(file(home(folder, meter), number))
+}
+
 // The caller holds the folder's lock.
 pub fn save(folder: Path, meter: MeterId, number: Int, report: Str, history: History) {
+  // It can't change another report's snapshot, since `save_new` refuses a name that's taken.
+  claim never uses files except [io.make_folders, io.save_new, save_part]
+
   snapshots = home(folder, meter)
   io.make_folders(snapshots)
 
@@ -57,6 +69,12 @@ pub fn save(folder: Path, meter: MeterId, number: Int, report: Str, history: His
 
 // A part that's already there is compared, or its damage would spread to every new snapshot.
 fn save_part(snapshots: Path, contents: [u8]) -> Hash {
+  // A part is only ever given the contents that its name stands for.
+  claim never uses files except [files.read, io.save]
+  claim before io.save(to, written, durable) {
+    durable and to == part_file(snapshots, sha256.sha256(written))
+  }
+
   hash = sha256.sha256(contents)
   path = part_file(snapshots, hash)
   is_intact = (io.read(path) == contents) catch io.Error { reason: :missing, .. } { false }
