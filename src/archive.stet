@@ -24,7 +24,16 @@ pub fn keep(folder: Path, meter: MeterId, number: Int, report: Str) {
   io.save_new("{copies}/{name_of(number)}", report)
 }
 
-fn name_of(number: Int) -> Text { "{number.zero_pad(6)}.txt" }
+pub fn read_copy(folder: Path, meter: MeterId, number: Int) -> List<u8> {
+  copies = home(folder, meter)
+  io.read("{copies}/{name_of(number)}") catch io.Error { reason: :missing, .. } {
+    fail error.other("there's no such report in {copies}")
+  }
+}
+
+pub fn label(number: Int) -> Text { number.zero_pad(6) }
+
+fn name_of(number: Int) -> Text { "{label(number)}.txt" }
 
 fn number_of(name: Str) -> Int? {
   number = try name.trim_suffix(".txt").parse_digits(10)

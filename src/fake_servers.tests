@@ -136,6 +136,12 @@ pub fn Servers.publish_steady_day(edit self, date: Str) {
   @readings[date] = List.filled_by(288, at => reading(date, "actual", 5, at, 1000, 0))
 }
 
+// Replaces a steady day's first readings with one that's this many minutes long.
+pub fn Servers.replace_first_readings(edit self, date: Str, minutes: Int, out: Int, into: Int) {
+  @readings[date].remove_range(0, minutes / 5)
+  @readings[date].insert(0, reading(date, "actual", minutes, 0, out, into))
+}
+
 // Both servers forget all that they had for a date.
 pub fn Servers.withdraw(edit self, date: Str) {
   @editions[date] = []

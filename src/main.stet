@@ -1,4 +1,4 @@
-// battery-revenue --meter ID --from DATE [--to DATE] [--data FOLDER] [--dry-run]
+// battery-revenue --meter ID --from DATE [--to DATE] [--data FOLDER] [--dry-run] [--since N]
 //
 // MARKET_URL and METER_URL say where the two servers are. METER_TOKEN is sent to the metering
 // server, if it's set.
@@ -69,7 +69,8 @@ claim never uses files except [
 // A run makes one report. It compares the days that were fetched with the inputs that were loaded.
 claim before figures.compare(history, days) {
   figures.compare never called
-    and (any saved.load(_, _) returned loaded { identical(history, loaded) })
+    and ((any saved.load(_, _) returned loaded { identical(history, loaded) })
+      or any snapshots.load(_, _, _, _) returned loaded { identical(history, loaded) })
     and any fetch_days(_, _, dates) returned fetched {
       identical(days, fetched) and any dates_to_report(_, _) returned asked { dates == asked }
     }
@@ -77,7 +78,9 @@ claim before figures.compare(history, days) {
 
 claim before io.write_stdout(printed) {
   any figures.compare(_, _) returned compared {
-    any report.text(_, shown) returned text { identical(shown, compared) and printed == text.bytes }
+    any report.text(_, shown, _) returned text {
+      identical(shown, compared) and printed == text.bytes
+    }
   }
 }
 
@@ -98,14 +101,22 @@ claim before dates_to_report(_, today) {
 
 const days_fetched_at_once = 4
 
+// It stays as text, since a number that's too large for any report isn't a wrong option.
+type ReportNumber = Text where is_above_zero(it), "must be a whole number above zero"
+
+fn is_above_zero(number: Str) -> Bool {
+  number.bytes.all(c => c.is_digit()) and number.bytes.any(c => c != '0')
+}
+
 // Prints a battery's daily earnings, and why they've changed since the last report. Set MARKET_URL
 // and METER_URL to the two servers' addresses.
 data Options {
-  meter: MeterId,     // the site's meter
-  from: Date,         // the first day, as YYYY-MM-DD
-  to: Date?,          // the last day (default: today)
-  folder: cli.File?,  // where each report's inputs are saved (default: data)
-  is_dry_run: Bool,   // print the report, but don't keep it or save its inputs
+  meter: MeterId,        // the site's meter
+  from: Date,            // the first day, as YYYY-MM-DD
+  to: Date?,             // the last day (default: today)
+  folder: cli.File?,     // where each report's inputs are saved (default: data)
+  is_dry_run: Bool,      // print the report, but don't keep it or save its inputs
+  since: ReportNumber?,  // compare with kept report N, and keep and save nothing
 }
 
 Options is cli.Cli {
@@ -114,6 +125,7 @@ Options is cli.Cli {
   to as "--to DATE"
   folder as "--data FOLDER"
   is_dry_run as "--dry-run"
+  since as "--since N"
 }
 
 table Problem | exit_code: u8 {
@@ -220,6 +232,27 @@ fn fetch_days(servers: Servers, meter_id: MeterId, dates: [Date]) -> Map<Date, D
   }
 }
 
+fn parse_report_number(digits: ReportNumber) -> Int {
+  digits.parse_digits(10)
+    else fail Failure { problem: :storage, message: "there's no report {digits}" }
+}
+
+// Returns the inputs as the report with this number left them, or else the latest.
+fn load_baseline(folder: Path, meter_id: MeterId, since: Int?) -> saved.History {
+  if since is some(number) {
+    snapshots.load(folder, meter_id, number, archive.read_copy(folder, meter_id, number)) catch e {
+      fail Failure {
+        problem: :storage,
+        message: "can't compare with report {archive.label(number)}: {e}",
+      }
+    }
+  } else {
+    saved.load(folder, meter_id) catch e {
+      fail Failure { problem: :storage, message: "can't read the saved inputs: {e}" }
+    }
+  }
+}
+
 // Returns the report's number.
 fn keep_copy(folder: Path, meter_id: MeterId, text: Str) -> Int {
   number = archive.next_number(folder, meter_id)
@@ -229,16 +262,33 @@ fn keep_copy(folder: Path, meter_id: MeterId, text: Str) -> Int {
 }
 
 fn run(options: Options) {
-  claim if options.is_dry_run {
-    saved.save never called and saved.lock never called and archive.keep never called
+  claim if options.is_dry_run or options.since is not none {
+    saved.save never called
+      and saved.lock never called
+      and archive.keep never called
+      and snapshots.forget never called
+      and snapshots.save never called
   }
 
-  claim if succeeds and not options.is_dry_run { saved.save returned _ }
+  claim if succeeds and not options.is_dry_run and options.since is none { saved.save returned _ }
+
+  // With `--since`, it compares with that report's snapshot or nothing, and loads it before
+  // fetching.
+  claim before saved.load(_, _) { options.since is none }
+  claim before fetch_days(_, _, _) { options.since is none or snapshots.load returned _ }
+  claim before snapshots.load(from, meter_id, number, text) {
+    meter_id == options.meter
+      and (if options.folder is some(named) { from == named.path() })
+      and (options.since is some(digits) and digits.parse_digits(10) == number)
+      and any archive.read_copy(kept_in, id, kept_as) returned kept {
+        kept_in == from and id == meter_id and kept_as == number and kept == text
+      }
+  }
 
   // The report is for the meter, the dates and the folder that were asked for.
   claim before dates_to_report(asked, _) { asked.from == options.from and asked.to == options.to }
   claim before fetch_days(_, meter_id, _) { meter_id == options.meter }
-  claim before report.text(meter_id, _) { meter_id == options.meter }
+  claim before report.text(meter_id, _, _) { meter_id == options.meter }
   claim before saved.load(from, meter_id) {
     meter_id == options.meter and if options.folder is some(named) { from == named.path() }
   }
@@ -252,9 +302,12 @@ fn run(options: Options) {
     fail Failure { problem: :usage, message: "{e}" }
   }
 
+  since = options.since.map(digits => parse_report_number(digits))
+  is_read_only = options.is_dry_run or since is not none
+
   // The lock is held while fetching too, or a slow run could save older inputs over newer ones.
   folder: Path = options.folder?.path() else "data"
-  _lock = if options.is_dry_run {
+  _lock = if is_read_only {
     none
   } else {
     saved.lock(folder) catch e {
@@ -262,17 +315,14 @@ fn run(options: Options) {
     }
   }
 
-  var history = saved.load(folder, options.meter) catch e {
-    fail Failure { problem: :storage, message: "can't read the saved inputs: {e}" }
-  }
-
+  var history = load_baseline(folder, options.meter, since)
   days = fetch_days(servers, options.meter, dates)
-  text = report.text(options.meter, figures.compare(history, days))
+  text = report.text(options.meter, figures.compare(history, days), since)
   io.write_stdout(text) catch e {
     fail Failure { problem: :output, message: "the report wasn't printed in full: {e}" }
   }
 
-  if options.is_dry_run { return }
+  if is_read_only { return }
 
   number = keep_copy(folder, options.meter, text) catch e {
     fail Failure {

@@ -124,11 +124,7 @@ const settled_day = "--meter BAT1 --from 2027-02-27 --to 2027-02-27"
 fn unpadded(line: Str) -> Text { line.words().list().join(" ") }
 
 // The rows that a report has for February 27 in its table of changes, without their padding.
-fn settled_day_changes() -> List<Text> {
-  rows = changes_in(run_command(settled_day)).lines()[3..]
-  total = rows.find_where(row => row.starts_with("Total")) else panic("every table has a total")
-  rows[..total].map(row => unpadded(row))
-}
+fn settled_day_changes() -> List<Text> { listed_days(changes_in(run_command(settled_day))) }
 
 test "a day whose data has all been withdrawn is explained once, and is new when it comes back" {
   with_servers(() => {
@@ -599,6 +595,181 @@ test "the inputs aren't replaced unless the report's snapshot is saved" {
     run = run_command(one_day)
     expect run.exit_code == 4 and run.stderr.contains("can't save the inputs")
     expect read_file_bytes("data/BAT1.inputs") == old_inputs
+  })
+}
+
+// ## Comparing with a kept report
+
+// What `--since` prints from its headline's amount on. It mustn't change any file.
+fn changes_since(number: Int, arguments: Str = steady_day) -> Text {
+  files_before = all_files()
+  run = run_command("{arguments} --since {number}")
+  expect run.stderr == "" and run.exit_code == 0
+  expect all_files() == files_before
+  run.stdout.cut_text("\nChange since report {number.zero_pad(6)}: ").1
+    else panic("the headline names the report")
+}
+
+fn net_since(number: Int, arguments: Str = steady_day) -> Text {
+  changes_since(number, arguments).lines()[0]
+}
+
+fn request_count() -> Int {
+  Peers.times_asked("market").size + Peers.times_asked("meter").size
+}
+
+fn expect_early_failure(arguments: Str, exit_code: u8, message: Str) {
+  before = (all_files(), request_count())
+  expect_failure(arguments, exit_code, message)
+  expect (all_files(), request_count()) == before
+}
+
+fn expect_cannot_name(number: Int, arguments: Str = steady_day) {
+  expect_early_failure("{arguments} --since {number}", 4, "report {number.zero_pad(6)}")
+}
+
+// Three reports: of the steady day, of its correction, and of a new reading for the same interval.
+fn report_two_revisions() {
+  _ = net_change(steady_day)
+  publish_correction()
+  _ = net_change(steady_day)
+  Peers.replace_first_readings("2026-12-01", 5, 900, 50)
+  _ = net_change(steady_day)
+}
+
+test "any kept report can be named, with or without its zeros or a dry run" {
+  with_steady_day(() => {
+    report_two_revisions()
+    expect [1, 2, 3].map(number => net_since(number)) == ["+155.00", "-45.00", "0.00"]
+
+    files_before = all_files()
+    plain = run_command("{steady_day} --since 2")
+    for other in ["000002", "000002 --dry-run", "0000000000000000000000002"] {
+      expect run_command("{steady_day} --since {other}") == plain
+    }
+
+    expect all_files() == files_before
+  })
+}
+
+// The rows that a table of changes has for its days, without their padding.
+fn listed_days(changes: Str) -> List<Text> {
+  rows = changes.lines()[3..]
+  total = rows.find_where(row => row.starts_with("Total")) else panic("every table has a total")
+  rows[..total].map(row => unpadded(row))
+}
+
+test "what happened between the named report and now doesn't show" {
+  with_steady_day(() => {
+    _ = net_change(steady_day)
+    Peers.set_readings("2026-12-01", "actual", [])
+    expect net_change(steady_day) == "-28,800.00"
+    Peers.publish_steady_day("2026-12-01")
+    _ = net_change(steady_day)
+
+    expect net_since(1) == "0.00" and listed_days(changes_since(1)) == []
+    expect net_since(2) == "+28,800.00"
+    expect listed_days(changes_since(2)) == [
+      "2026-12-01 Report of 2027-03-01 0.00 0.00 0.00 not final",
+      "New data 288 +28,800.00 0.00 +28,800.00",
+      "This report 28,800.00 0.00 28,800.00 final",
+    ]
+  })
+}
+
+const second_day = "--meter BAT1 --from 2026-12-02 --to 2026-12-02"
+
+test "each day is compared with the last report that had it, up to the named one" {
+  with_steady_day(() => {
+    for date in ["2026-12-02", "2026-12-03"] { Peers.publish_steady_day(date) }
+    all_three = "--meter BAT1 --from 2026-12-01 --to 2026-12-03"
+    _ = net_change(steady_day)
+    wait(24h)
+    _ = net_change(second_day)
+    wait(24h)
+    publish_correction()
+    _ = net_change(all_three)
+
+    expect net_since(2, all_three) == "+29,000.00"
+    expect listed_days(changes_since(2, all_three)) == [
+      "2026-12-01 Report of 2027-03-01 28,800.00 0.00 28,800.00 final",
+      "Price changes 1 +200.00 0.00 +200.00",
+      "This report 29,000.00 0.00 29,000.00 final",
+      "2026-12-03 New data 288 +28,800.00 0.00 +28,800.00",
+    ]
+    expect net_since(1, all_three) == "+57,800.00"
+    expect listed_days(changes_since(1, all_three))[3].starts_with("2026-12-02 New data 288 ")
+  })
+}
+
+test "a report from before snapshots can't be named, but its days count for later ones" {
+  with_steady_day(() => {
+    _ = net_change(steady_day)
+    main_host().run_function(() => io.remove_tree("data/BAT1.snapshots"))
+    for number in [1, 9] { expect_cannot_name(number) }
+
+    _ = net_change(second_day)
+    publish_correction()
+    _ = net_change(steady_day)
+    expect net_since(2) == "+200.00"
+    expect listed_days(changes_since(2))[1] == "Price changes 1 +200.00 0.00 +200.00"
+    expect_cannot_name(1)
+    expect_cannot_name(2, steady_day.replace("BAT1", "BAT2"))
+  })
+}
+
+test "--since takes a whole number above zero, however large" {
+  with_steady_day(() => {
+    expect_cannot_name(1)
+    _ = net_change(steady_day)
+    for wrong in [
+      "0", "000000", "last", "-1", "+1", "1.0", "1e0", "1_0", "' 1'", "''", "000001.txt",
+    ] {
+      expect_early_failure("{steady_day} --since {wrong}", 2, "--since")
+    }
+
+    expect_cannot_name(Int.max_value())
+    expect_early_failure("{steady_day} --since {"9".repeat(30)}", 4, "9".repeat(30))
+  })
+}
+
+test "a number means the report that has it now, and removing a copy affects no other" {
+  with_steady_day(() => {
+    report_two_revisions()
+    remove_file("data/BAT1.reports/000002.txt")
+    expect_cannot_name(2)
+    expect net_since(3) == "0.00"
+
+    remove_file("data/BAT1.reports/000003.txt")
+    _ = net_change(second_day)
+    expect net_since(1) == "+155.00" and net_since(2) == "0.00"
+    expect_cannot_name(3)
+  })
+}
+
+test "a report whose inputs are damaged is refused, until a run saves them again" {
+  with_steady_day(() => {
+    _ = net_change(steady_day)
+    for path in all_files().keys() {
+      if path.ends_with(".part") { write_file(path, "junk") }
+    }
+
+    expect_cannot_name(1)
+    expect net_change(steady_day) == "0.00"
+    publish_correction()
+    expect net_since(1) == "+200.00" and net_since(2) == "+200.00"
+  })
+}
+
+test "a report can still be named after the latest inputs are lost" {
+  with_steady_day(() => {
+    report_two_revisions()
+    write_file("data/BAT1.inputs", "junk")
+    expect net_since(1) == "+155.00"
+
+    remove_file("data/BAT1.inputs")
+    expect net_change(steady_day) == "+28,955.00"
+    expect net_since(1) == "+155.00" and net_since(4) == "0.00"
   })
 }
 

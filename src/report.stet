@@ -1,16 +1,19 @@
 // The text of a report. It does no arithmetic, since the claims on the figures wouldn't cover that.
 import unicode
+import ./archive
 import ./changes { Cause }
 import ./earnings { Dollars }
 import ./figures { Amounts, CauseRow, Entry, Figures, Mwh }
 import ./inputs { Status }
 
-pub fn text(meter: Str, shown: Figures) -> Text {
+pub fn text(meter: Str, shown: Figures, since: Int? = none) -> Text {
+  baseline =
+    since.map(number => "report {archive.label(number)}") else "these days were last reported"
   """
     Earnings of meter {meter}, in dollars, by market day (UTC+10)
 
     {earnings_table(shown)}
-    Change since these days were last reported: {signed(shown.difference)}
+    Change since {baseline}: {signed(shown.difference)}
 
     {changes_table(shown)}
     """

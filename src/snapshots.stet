@@ -10,6 +10,7 @@ import io
 import sha256
 import tasks
 import time { Date }
+import ./archive
 import ./hashed
 import ./inputs { Day }
 import ./meter { MeterId }
@@ -32,7 +33,7 @@ const parts_saved_at_once = 16
 
 fn home(folder: Path, meter: MeterId) -> Path { "{folder}/{meter}.snapshots" }
 
-fn file(snapshots: Path, number: Int) -> Path { "{snapshots}/{number.zero_pad(6)}.snapshot" }
+fn file(snapshots: Path, number: Int) -> Path { "{snapshots}/{archive.label(number)}.snapshot" }
 
 // Parts are beside the snapshots, so that saving one also syncs the names that a killed run left.
 fn part_file(snapshots: Path, hash: Hash) -> Path { "{snapshots}/{codec.hex(hash)}.part" }
@@ -86,7 +87,10 @@ fn save_part(snapshots: Path, contents: [u8]) -> Hash {
 pub fn load(folder: Path, meter: MeterId, number: Int, report: [u8]) -> History {
   snapshots = home(folder, meter)
   path = file(snapshots, number)
-  contents = io.read(path)
+  contents = io.read(path) catch io.Error { reason: :missing, .. } {
+    fail error.other("its inputs weren't saved with it, or have been removed")
+  }
+
   body = hashed.unwrap(contents) else fail damaged(path)
   snapshot = bytes.try_decode<Snapshot>(body) else fail damaged(path)
   if snapshot.number != number or snapshot.report != sha256.sha256(report) {
