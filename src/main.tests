@@ -441,7 +441,8 @@ test "whatever fails, the saved inputs are the old ones or the new ones" {
 
 test "two runs at once act as if one ran after the other" {
   set_time_limit(120s)
-  other = each(one_day, "{one_day} --dry-run", "--meter BAT1 --from 2027-03-01")
+  other =
+    each(one_day, "{one_day} --dry-run", "{one_day} --since 1", "--meter BAT1 --from 2027-03-01")
   with_unreported_change(() => check_concurrent(one_day, other))
 }
 
@@ -770,6 +771,45 @@ test "a report can still be named after the latest inputs are lost" {
     remove_file("data/BAT1.inputs")
     expect net_change(steady_day) == "+28,955.00"
     expect net_since(1) == "+155.00" and net_since(4) == "0.00"
+  })
+}
+
+// The two reports numbered 2 have the same text, but their prices are in different intervals.
+test "whatever fails, a number that's used again means the newer report or is refused" {
+  set_time_limit(120s)
+  with_steady_day(() => {
+    _ = net_change(second_day)
+    publish_correction()
+    older = run_command(steady_day)
+    remove_file("data/BAT1.reports/000002.txt")
+    remove_file("data/BAT1.inputs")
+    Peers.publish("2026-12-01", "final", 0, 1, 100)
+    Peers.publish("2026-12-01", "final", 1, 2, 300)
+
+    _ = simulate(() => run_command(steady_day))
+    power_loss()
+
+    named = run_command("{steady_day} --since 2")
+    if named.exit_code == 0 {
+      expect read_file("data/BAT1.reports/000002.txt") == older.stdout
+      expect listed_days(changes_since(2)) == []
+    } else {
+      expect named.exit_code == 4 and read_file_bytes("data/BAT1.inputs") is none
+    }
+
+    expect net_since(1) == "+29,000.00"
+  })
+}
+
+test "whatever a stopped run leaves, the reports before and after it can be named" {
+  set_time_limit(120s)
+  with_unreported_change(() => {
+    _ = simulate(() => run_command(one_day))
+    _ = net_change(one_day)
+    power_loss()
+
+    latest = copies().count(file => not file.0.starts_with("."))
+    expect net_since(1, one_day) == "-90.00" and net_since(latest, one_day) == "0.00"
   })
 }
 

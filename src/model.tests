@@ -35,7 +35,15 @@ type Revision =
   | remeter(DataDay, WhichHalf, Flow?, Bool)
 
 // Time passes, the servers revise their data, and a report is run.
-pub data Round { hours: Hours, revisions: Revisions, from: DataDay, to: DataDay?, is_dry_run: Bool }
+pub data Round {
+  hours: Hours,
+  revisions: Revisions,
+  from: DataDay,
+  to: DataDay?,
+  is_dry_run: Bool,
+  since: u8?,
+}
+
 type Hours = Int where 0 <= it <= 24
 type Revisions = List<Revision> where it.size <= 3
 
@@ -44,7 +52,7 @@ data Seen { on: Int, halves: Halves }
 pub type Model {
   hour: Int = 2 * 24 + 19,  // A scene begins on March 1, at 19:00 in market time.
   served: List<Halves> = [[settled; 2], [settled; 2], [no_data; 2]],
-  seen: Map<Int, Seen> = Map(),
+  reports: List<Map<Int, Seen>> = [],  // Each kept report has just its own days.
 }
 
 pub fn Model.new() -> Model { Model {} }
@@ -196,6 +204,10 @@ fn day_changes(seen: Seen?, now: Halves) -> List<Text> {
     + ["This report {columns(earned([now]))} {finality(now)}"]
 }
 
+fn last_seen(reports: [Map<Int, Seen>], day: Int) -> Seen? {
+  (try reports.last_where(report => report.has(day)))[day]
+}
+
 // Returns the round's options, and the lines that it should print, with single spaces.
 pub fn Model.report(edit self, round: Round) -> (Text, List<Text>) {
   today = @hour / 24
@@ -204,20 +216,34 @@ pub fn Model.report(edit self, round: Round) -> (Text, List<Text>) {
   if round.to is not none { options += " --to {date(last)}" }
   if round.is_dry_run { options += " --dry-run" }
 
+  var known = @reports.size
+  var baseline = "these days were last reported"
+  var is_kept = not round.is_dry_run
+  if round.since is some(choice) and known > 0 {
+    known = Int(choice) % known + 1
+    options += " --since {known}"
+    baseline = "report 00000{known}"
+    is_kept = false
+  }
+
+  var reported = Map<Int, Seen>()
   var before = List<Halves>(), after = List<Halves>(), days = List<Text>(), changes = List<Text>()
   for day in first..=last {
     now = @served.get(day) else [no_data; 2]
-    before.push(@seen.get(day)?.halves else [no_data; 2])
+    seen = last_seen(@reports[..known], day)
+    before.push(seen?.halves else [no_data; 2])
     after.push(now)
 
     reasons = if gaps(now).is_empty() { "" } else { ": {gaps(now).join(", ")}" }
     days.push("{date(day)} {energy([now])} {columns(earned([now]))} {finality(now)}{reasons}")
-    for at, row in day_changes(@seen.get(day), now) {
+    for at, row in day_changes(seen, now) {
       changes.push(if at == 0 { "{date(day)} {row}" } else { row })
     }
 
-    if not round.is_dry_run { @seen[day] = Seen { on: today, halves: now } }
+    reported[day] = Seen { on: today, halves: now }
   }
+
+  if is_kept { @reports.push(reported) }
 
   (previous, current) = (earned(before), earned(after))
   difference = amount(current.0 + current.1 - previous.0 - previous.1, "+")
@@ -229,7 +255,7 @@ pub fn Model.report(edit self, round: Round) -> (Text, List<Text>) {
     {days.join("\n")}
     Total {energy(after)} {columns(current)} {final_days} final
 
-    Change since these days were last reported: {difference}
+    Change since {baseline}: {difference}
 
     Day Cause Intervals Discharging Charging Earnings Status
     {changes.map(row => "{row}\n").join("")}Total Previously reported {columns(previous)}
