@@ -182,7 +182,7 @@ fn count_changed(previous: Day, current: Day, cause: Cause) -> Int {
 }
 
 // A price that's only confirmed as final hasn't changed, and nor has an estimate that was right.
-fn is_changed(was: Interval, now: Interval, cause: Cause) -> Bool {
+pub fn is_changed(was: Interval, now: Interval, cause: Cause) -> Bool {
   match cause {
     :prices => was.is_complete() and was.price?.rate != now.price?.rate
     :meter => was.is_complete()

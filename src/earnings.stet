@@ -70,6 +70,21 @@ pub fn of_day(day: Day) -> Earnings {
   Earnings { discharging: rounded(sold), charging: rounded(-bought) }
 }
 
+// What was gained when one interval became another, rounded once.
+pub fn of_change(was: Interval, now: Interval) -> Earnings {
+  Earnings {
+    discharging: rounded(exact_amount(now, :discharging) - exact_amount(was, :discharging)),
+    charging: rounded(exact_amount(now, :charging) - exact_amount(was, :charging)),
+  }
+}
+
+fn exact_amount(interval: Interval, direction: Direction) -> i128 {
+  price = interval.price else return 0
+  reading = interval.reading else return 0
+  i128(price.rate.units)
+    * if direction is :discharging { reading.discharged } else { -reading.charged }
+}
+
 fn rounded(exact: i128) -> Dollars {
   cents = exact.div_round(exact_per_cent, :half_up) else panic("the divisor isn't zero")
   Dollars.units(Int(cents))

@@ -16,7 +16,7 @@ pub type Amounts {
 }
   claim @earnings == @discharging + @charging
 
-fn Amounts.of(earned: Earnings) -> Amounts {
+pub fn Amounts.of(earned: Earnings) -> Amounts {
   Amounts { discharging: earned.discharging, charging: earned.charging, earnings: earned.net() }
 }
 
