@@ -87,8 +87,10 @@ fn clock_face(date: Str, minutes: Int) -> Text {
   time.format(midnight + 1m * minutes)[..19]
 }
 
+pub type Price = Decimal(5)
+
 // Adds an edition, with one price for the five-minute intervals from `first` up to `end`.
-pub fn Servers.publish(edit self, date: Str, status: Str, first: Int, end: Int, price: Int) {
+pub fn Servers.publish(edit self, date: Str, status: Str, first: Int, end: Int, price: Price) {
   rows = List.filled_by(end - first, at => {
     label = clock_face(date, (first + at + 1) * 5).replace("-", "/").replace("T", " ")
     json.object().put("interval_end", label).put("price", price).finish()
@@ -131,9 +133,10 @@ fn reading(date: Str, quality: Str, minutes: Int, position: Int, out: Int, into:
 }
 
 // Every five minutes has a final price of 100, and exports 1,000 kWh. So the day earns 28,800.00.
-pub fn Servers.publish_steady_day(edit self, date: Str) {
-  @publish(date, "final", 0, 288, 100)
-  @readings[date] = List.filled_by(288, at => reading(date, "actual", 5, at, 1000, 0))
+pub fn Servers.publish_steady_day(edit self, date: Str, first: Int = 0) {
+  @publish(date, "final", first, 288, 100)
+  @readings[date] =
+    List.filled_by(288 - first, at => reading(date, "actual", 5, first + at, 1000, 0))
 }
 
 // Replaces a steady day's first readings with one that's this many minutes long.

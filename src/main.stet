@@ -1,4 +1,5 @@
-// battery-revenue --meter ID --from DATE [--to DATE] [--data FOLDER] [--dry-run] [--since N]
+// battery-revenue --meter ID --from DATE [--to DATE] [--data FOLDER] [--dry-run]
+//                 [--since N] [--detail]
 //
 // MARKET_URL and METER_URL say where the two servers are. METER_TOKEN is sent to the metering
 // server, if it's set.
@@ -11,6 +12,7 @@ import tasks
 import time { Date }
 import web
 import ./archive
+import ./detail
 import ./figures
 import ./inputs { Day }
 import ./market
@@ -78,7 +80,7 @@ claim before figures.compare(history, days) {
 
 claim before io.write_stdout(printed) {
   any figures.compare(_, _) returned compared {
-    any report.text(_, shown, _) returned text {
+    any report.text(_, shown, _, _) returned text {
       identical(shown, compared) and printed == text.bytes
     }
   }
@@ -117,6 +119,7 @@ data Options {
   folder: cli.File?,     // where each report's inputs are saved (default: data)
   is_dry_run: Bool,      // print the report, but don't keep it or save its inputs
   since: ReportNumber?,  // compare with kept report N, and keep and save nothing
+  has_detail: Bool,      // list the intervals behind the price and meter changes
 }
 
 Options is cli.Cli {
@@ -126,6 +129,7 @@ Options is cli.Cli {
   folder as "--data FOLDER"
   is_dry_run as "--dry-run"
   since as "--since N"
+  has_detail as "--detail"
 }
 
 table Problem | exit_code: u8 {
@@ -288,7 +292,7 @@ fn run(options: Options) {
   // The report is for the meter, the dates and the folder that were asked for.
   claim before dates_to_report(asked, _) { asked.from == options.from and asked.to == options.to }
   claim before fetch_days(_, meter_id, _) { meter_id == options.meter }
-  claim before report.text(meter_id, _, _) { meter_id == options.meter }
+  claim before report.text(meter_id, _, _, _) { meter_id == options.meter }
   claim before saved.load(from, meter_id) {
     meter_id == options.meter and if options.folder is some(named) { from == named.path() }
   }
@@ -317,7 +321,9 @@ fn run(options: Options) {
 
   var history = load_baseline(folder, options.meter, since)
   days = fetch_days(servers, options.meter, dates)
-  text = report.text(options.meter, figures.compare(history, days), since)
+  shown = figures.compare(history, days)
+  details = if options.has_detail { detail.compare(history, days) } else { none }
+  text = report.text(options.meter, shown, since, details)
   io.write_stdout(text) catch e {
     fail Failure { problem: :output, message: "the report wasn't printed in full: {e}" }
   }

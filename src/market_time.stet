@@ -51,6 +51,12 @@ pub fn date_at(moment: Moment) -> Date {
   time.date(moment + utc_offset)
 }
 
+// The time of day when an interval ends, from "00:05" to "24:00".
+pub fn end_label(slot: Slot) -> Text {
+  minutes = (interval_length * (slot + 1)).seconds() / 60
+  "{(minutes / 60).zero_pad(2)}:{(minutes % 60).zero_pad(2)}"
+}
+
 // Reads one of the market's time labels, such as "2027/01/04 00:05:00".
 pub fn parse_label(label: Str) -> Moment? {
   claim result?.micros() == label_time(label)

@@ -85,7 +85,13 @@ pub fn Model.servers(self) -> Servers {
     for at, half in halves {
       if half.price is some(price) {
         status = if half.is_final { "final" } else { "provisional" }
-        servers.publish(date(day), status, at * 144, at * 144 + 144, price.dollars)
+        servers.publish(
+          date(day),
+          status,
+          at * 144,
+          at * 144 + 144,
+          fake_servers.Price(price.dollars),
+        )
       }
 
       if half.flow is some(flow) {

@@ -2,20 +2,28 @@
 import unicode
 import ./archive
 import ./changes { Cause }
+import ./detail { DayDetail, IntervalRow, Section, Value }
 import ./earnings { Dollars }
 import ./figures { Amounts, CauseRow, Entry, Figures, Mwh }
 import ./inputs { Status }
+import ./market_time
 
-pub fn text(meter: Str, shown: Figures, since: Int? = none) -> Text {
+pub fn text(
+  meter: Str,
+  shown: Figures,
+  since: Int? = none,
+  details: List<DayDetail>? = none,
+) -> Text {
   baseline =
     since.map(number => "report {archive.label(number)}") else "these days were last reported"
+  ending = if details is some(days) { "\n{detail_table(days)}" } else { "" }
   """
     Earnings of meter {meter}, in dollars, by market day (UTC+10)
 
     {earnings_table(shown)}
     Change since {baseline}: {signed(shown.difference)}
 
-    {changes_table(shown)}
+    {changes_table(shown)}{ending}
     """
 }
 
@@ -78,14 +86,43 @@ fn day_changes(entry: Entry) -> List<Row> {
 fn balance_row(label: Str, earned: Amounts) -> Row { [Text(label), ""] + amounts(earned) }
 
 fn cause_row(effect: CauseRow) -> Row {
-  [cause_label(effect.cause), effect.intervals.with_commas()]
-    + columns(effect.amounts).map(amount => signed(amount))
+  [cause_label(effect.cause), effect.intervals.with_commas()] + signed_amounts(effect.amounts)
 }
 
 table cause_label(cause: Cause) -> Str {
   :prices   => "Price changes"
   :meter    => "Meter changes"
   :new_data => "New data"
+}
+
+fn detail_table(days: [DayDetail]) -> Text {
+  var rows: List<Row> = [
+    ["Day", "Cause", "Ends", "Price", "kWh out", "kWh in", "Discharging", "Charging", "Earnings"],
+  ]
+  for day in days {
+    for cells in section_rows(day.prices) { rows.push(["{day.date}", "Price"] + cells) }
+    for cells in section_rows(day.meter) { rows.push(["{day.date}", "Meter"] + cells) }
+  }
+
+  if rows.size == 1 { return "No price or meter changes.\n" }
+  unicode.format_table(rows, [:left, :left, :left, :right, :right, :right, :right, :right, :right])
+}
+
+fn section_rows(section: Section) -> List<Row> {
+  var rows = section.rows.map(interval_row)
+  if section.rounding is some(left) { rows.push(["Rounding", "", "", ""] + signed_amounts(left)) }
+  rows
+}
+
+fn interval_row(change: IntervalRow) -> Row {
+  [market_time.end_label(change.slot), cell(change.price, rate => rate.text())]
+    + [change.discharged, change.charged].map(energy => cell(energy, kwh => kwh.text()))
+    + signed_amounts(change.amounts)
+}
+
+fn cell<T: Plain>(value: Value<T>, digits: fn(T) -> Text) -> Text {
+  sides = [value.was, value.now].map(side => side.map(digits)?.with_commas() else "none")
+  if value.is_changed { sides.join(" -> ") } else { sides[0] }
 }
 
 // Adds a first column, with the title in its first row.
@@ -106,6 +143,8 @@ fn columns(earned: Amounts) -> List<Dollars> {
 fn amounts(earned: Amounts) -> List<Text> {
   columns(earned).map(amount => amount.text().with_commas())
 }
+
+fn signed_amounts(change: Amounts) -> List<Text> { columns(change).map(amount => signed(amount)) }
 
 fn signed(amount: Dollars) -> Text {
   "{if amount > 0 { "+" } else { "" }}{amount.text().with_commas()}"
