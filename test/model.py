@@ -1,8 +1,10 @@
 #!/usr/bin/env python3
 # Runs the built program twice over real HTTP, on every day from October 2021 to the end of 2026,
-# with random data that's revised in between. Both reports are compared with a plain model.
+# with random data that's revised in between. Both reports are compared with a plain model, and so
+# is the detail of what has changed since the first.
 import datetime as dt
 import http.server
+import itertools
 import json
 import os
 import random
@@ -10,6 +12,7 @@ import re
 import subprocess
 import threading
 import urllib.parse
+from decimal import Decimal
 from fractions import Fraction
 
 MARKET = dt.timezone(dt.timedelta(hours=10))
@@ -201,11 +204,67 @@ def check_report(text, previous, current):
         assert amounts(total[cause][1:]) == add_up(parts), cause
 
 
-def run_report(copy_name):
+def detail_lines(date, was, now, block):
+    def nearest(amount, unit):
+        return (2 * abs(amount) + unit) // (2 * unit) * (1 if amount > 0 else -1)
+
+    def price(value):
+        return f"{Decimal(value).scaleb(-5):,.5f}"
+
+    def kwh(power):
+        return f"{Decimal(nearest(abs(power), 12)).scaleb(-3):,.3f}"
+
+    def cell(show, old, new):
+        before, after = ("none" if value is None else show(value) for value in (old, new))
+        return before if old == new else f"{before} -> {after}"
+
+    def signed(cents):
+        return [f"{Decimal(amount).scaleb(-2):+,.2f}" if amount else "0.00" for amount in cents + [sum(cents)]]
+
+    (old_prices, old_power, _), (new_prices, new_power, _) = was, now
+    rows = {"Price": [], "Meter": []}
+    for slot in sorted(old_prices.keys() & old_power.keys()):
+        old_price, new_price = old_prices[slot], new_prices.get(slot)
+        ways = list(zip(old_power[slot], new_power.get(slot, (None, None))))
+        ends = "%02d:%02d" % divmod(slot * 5 + 5, 60)
+        if new_price != old_price:
+            cells = [ends, cell(price, old_price, new_price)] + [kwh(old) for old, _ in ways]
+            rows["Price"].append((cells, [((new_price or 0) - old_price) * old for old, _ in ways]))
+        if any(old != new for old, new in ways):
+            cells = [ends, cell(price, new_price, new_price)] + [cell(kwh, old, new) for old, new in ways]
+            rows["Meter"].append((cells, [(new_price or 0) * ((new or 0) - old) for old, new in ways]))
+
+    for cause in rows:
+        count, *figures = block.get(f"{cause} changes", ["0"] * 4)
+        assert number(count) == len(rows[cause]), date
+        left = [int(amount * 100) for amount in amounts(figures)]
+        for cells, products in rows[cause]:
+            cents = [nearest(product, 10**3 * 10**6 * 12) for product in products]
+            left = [left[way] - cents[way] for way in (0, 1)]
+            yield [date, cause] + cells + signed(cents)
+        if any(left):
+            yield [date, cause, "Rounding"] + signed(left)
+
+
+def check_detail(text, usual, previous, current):
+    start, table = text.rsplit("\n\n", 1)
+    assert start + "\n" == usual.replace("these days were last reported", "report 000001")
+    blocks = blocks_of(usual.split("\n\n")[3])
+    expected = (line for date, was, now in zip(map(str, DATES), previous, current)
+                for line in detail_lines(date, was, now, blocks.get(date, {})))
+    for line, cells in itertools.zip_longest(table.splitlines()[1:], expected, fillvalue=""):
+        assert re.split(r"  +", line) == cells, (line, cells)
+
+
+def run(*options):
     url = f"http://127.0.0.1:{server.server_port}"
-    command = [os.environ["PROGRAM"], "--meter", "BAT1", "--from", str(FIRST), "--to", str(LAST)]
+    command = [os.environ["PROGRAM"], "--meter", "BAT1", "--from", str(FIRST), "--to", str(LAST), *options]
     variables = {**os.environ, "MARKET_URL": url, "METER_URL": url}
-    printed = subprocess.run(command, env=variables, check=True, stdout=subprocess.PIPE).stdout
+    return subprocess.run(command, env=variables, check=True, stdout=subprocess.PIPE).stdout
+
+
+def run_report(copy_name):
+    printed = run()
     with open(f"data/BAT1.reports/{copy_name}", "rb") as kept:
         assert kept.read() == printed
     return printed.decode()
@@ -221,4 +280,7 @@ first = [model_day(*served[date]) for date in DATES]
 check_report(run_report("000001.txt"), [({}, {}, False)] * len(DATES), first)
 
 served = {date: revised(rng, *served[date]) for date in DATES}
-check_report(run_report("000002.txt"), first, [model_day(*served[date]) for date in DATES])
+second = [model_day(*served[date]) for date in DATES]
+second_report = run_report("000002.txt")
+check_report(second_report, first, second)
+check_detail(run("--since", "1", "--detail").decode(), second_report, first, second)
