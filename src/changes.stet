@@ -34,7 +34,7 @@ pub fn Revision.effect(self, cause: Cause) -> Effect {
 }
 
 // What a cause did to one direction of one interval, before any rounding.
-spec fn exact_effect(was: Interval, now: Interval, cause: Cause, direction: Direction) -> Int {
+pub spec fn exact_effect(was: Interval, now: Interval, cause: Cause, direction: Direction) -> Int {
   had_earnings = has_earnings(was)
   match cause {
     :prices if had_earnings => (rate(now) - rate(was)) * sold(was, direction)
@@ -63,7 +63,7 @@ spec fn exact_day_effect(previous: Day, current: Day, cause: Cause, direction: D
 }
 
 // Whether a cause changed an interval, even if that was worth nothing.
-spec fn touches(was: Interval, now: Interval, cause: Cause) -> Bool {
+pub spec fn touches(was: Interval, now: Interval, cause: Cause) -> Bool {
   match cause {
     :prices => has_earnings(was) and (now.price is none or rate(now) != rate(was))
     :meter => has_earnings(was)
@@ -74,7 +74,7 @@ spec fn touches(was: Interval, now: Interval, cause: Cause) -> Bool {
   }
 }
 
-spec fn count_touched(previous: Day, current: Day, cause: Cause) -> Int {
+pub spec fn count_touched(previous: Day, current: Day, cause: Cause) -> Int {
   range_list(0, intervals_per_day)
     .count(at => touches(previous.intervals[at], current.intervals[at], cause))
 }

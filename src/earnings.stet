@@ -72,6 +72,10 @@ pub fn of_day(day: Day) -> Earnings {
 
 // What was gained when one interval became another, rounded once.
 pub fn of_change(was: Interval, now: Interval) -> Earnings {
+  claim every direction: Direction {
+    result.part(direction).units == nearest_cent(worth(now, direction) - worth(was, direction))
+  }
+
   Earnings {
     discharging: rounded(exact_amount(now, :discharging) - exact_amount(was, :discharging)),
     charging: rounded(exact_amount(now, :charging) - exact_amount(was, :charging)),

@@ -78,6 +78,13 @@ claim before figures.compare(history, days) {
     }
 }
 
+// The detail is of the same comparison.
+claim before detail.compare(history, days) {
+  any figures.compare(previous, current) returned _ {
+    identical(history, previous) and identical(days, current)
+  }
+}
+
 claim before io.write_stdout(printed) {
   any figures.compare(_, _) returned compared {
     any report.text(_, shown, _, _) returned text {
@@ -295,6 +302,15 @@ fn run(options: Options) {
   claim before report.text(meter_id, _, _, _) { meter_id == options.meter }
   claim before saved.load(from, meter_id) {
     meter_id == options.meter and if options.folder is some(named) { from == named.path() }
+  }
+
+  // The headline names the report that was asked for, and there's detail just if that was.
+  claim before report.text(_, _, named, listed) {
+    named == options.since?.parse_digits(10)
+      and (listed is not none) == options.has_detail
+      and if listed is some(all) {
+        any detail.compare(_, _) returned made { identical(all, made) }
+      }
   }
 
   claim before archive.keep(to, meter_id, _, _) {
