@@ -1,7 +1,7 @@
 # Notes
 
 ## Open questions about the spec
-None.
+1. Should `--brief` say "No change" when days were revised, but the headline is still 0.00? One day may gain 200.00 while another loses it, or a day may become or stop being final. The ticket asks for the line at any headline of 0.00, but saving the inputs then would break rule 6. So **a run that saves prints the whole report if its table of changes lists any day.** A dry run or `--since` replaces no inputs, so it prints the line as the ticket asks. Should those print the whole report too?
 
 ## Rules that must always hold
 1. The explained changes add up to the difference between reports, to the cent.
@@ -14,6 +14,8 @@ None.
 8. Waiting and trying again never change a report.
 9. `--since N` compares with exactly the inputs as report N left them, whatever has run or been killed since, or else refuses. It changes no file.
 10. The detail has every changed interval that's counted, and no other, and adds up to each day's price changes and meter changes to the cent, in all three columns.
+11. `--brief` never changes a figure, or which inputs are saved.
+12. With `--brief`, a report is either the one "No change" line, or exactly what it would be without the option.
 
 ## Other rules
 - A day is the market's: midnight to midnight at UTC+10 all year, and not Adelaide's. So every day has 288 five-minute intervals, even when the clocks change.
@@ -39,6 +41,7 @@ None.
 - `--since N` is refused if any of N's inputs are missing or damaged, even for a day that isn't asked for. Such damage doesn't stop an ordinary run, whose own report can be named.
 - The N of `--since` is digits alone, so `+2` and `2.0` exit with 2. A number that's too large for any report exits with 4.
 - In the detail, a price or a reading that's gone is valued at zero. A Meter row shows `old -> new` only for the direction that changed.
+- A day that has never been reported, and has no interval with both a price and a reading, isn't a change. So `--brief` can print its line even for a first report.
 - A copy's number may outgrow six digits, so 1000000.txt counts. 12.txt, 0000012.txt and a number of 2^63 or more are other names.
 - Runs on one machine that save in the same folder take turns. On a network disk, runs on different machines may not.
 - A report's date is the day when its run began.
