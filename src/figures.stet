@@ -198,6 +198,11 @@ pub type Figures {
         == @entries.sum(entry => entry.revision.effect(row.cause).amount.charging)
   }
 
+// Whether the table of changes has a row for any day. It can, even if the headline is zero.
+pub fn Figures.lists_any_day(self) -> Bool {
+  @entries.any(entry => entry.listing is :revised(_) or not entry.explanation.causes.is_empty())
+}
+
 pub fn compare(history: History, days: Map<Date, Day>) -> Figures {
   // Each day has one entry, which compares it with the saved inputs for its own date.
   claim result.entries.size == days.size

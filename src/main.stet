@@ -1,5 +1,5 @@
 // battery-revenue --meter ID --from DATE [--to DATE] [--data FOLDER] [--dry-run]
-//                 [--since N] [--detail]
+//                 [--since N] [--detail] [--brief]
 //
 // MARKET_URL and METER_URL say where the two servers are. METER_TOKEN is sent to the metering
 // server, if it's set.
@@ -85,11 +85,15 @@ claim before detail.compare(history, days) {
   }
 }
 
+// What's printed is the whole report of that comparison, or else its one line.
 claim before io.write_stdout(printed) {
   any figures.compare(_, _) returned compared {
-    any report.text(_, shown, _, _) returned text {
+    (any report.text(_, shown, _, _) returned text {
       identical(shown, compared) and printed == text.bytes
-    }
+    })
+      or any report.no_change_line(_, shown, _) returned line {
+        identical(shown, compared) and printed == line.bytes
+      }
   }
 }
 
@@ -127,6 +131,7 @@ data Options {
   is_dry_run: Bool,      // print the report, but don't keep it or save its inputs
   since: ReportNumber?,  // compare with kept report N, and keep and save nothing
   has_detail: Bool,      // list the intervals behind the price and meter changes
+  is_brief: Bool,        // print just one line if nothing has changed
 }
 
 Options is cli.Cli {
@@ -137,6 +142,7 @@ Options is cli.Cli {
   is_dry_run as "--dry-run"
   since as "--since N"
   has_detail as "--detail"
+  is_brief as "--brief"
 }
 
 table Problem | exit_code: u8 {
@@ -264,6 +270,11 @@ fn load_baseline(folder: Path, meter_id: MeterId, since: Int?) -> saved.History 
   }
 }
 
+// Revisions can cancel out. A run that saves must still show them, since no later report will.
+fn is_line_enough(shown: figures.Figures, is_read_only: Bool) -> Bool {
+  shown.difference == 0 and (is_read_only or not shown.lists_any_day())
+}
+
 // Returns the report's number.
 fn keep_copy(folder: Path, meter_id: MeterId, text: Str) -> Int {
   number = archive.next_number(folder, meter_id)
@@ -338,8 +349,13 @@ fn run(options: Options) {
   var history = load_baseline(folder, options.meter, since)
   days = fetch_days(servers, options.meter, dates)
   shown = figures.compare(history, days)
-  details = if options.has_detail { detail.compare(history, days) } else { none }
-  text = report.text(options.meter, shown, since, details)
+  text = if options.is_brief and is_line_enough(shown, is_read_only) {
+    report.no_change_line(options.meter, shown, since)
+  } else {
+    details = if options.has_detail { detail.compare(history, days) } else { none }
+    report.text(options.meter, shown, since, details)
+  }
+
   io.write_stdout(text) catch e {
     fail Failure { problem: :output, message: "the report wasn't printed in full: {e}" }
   }

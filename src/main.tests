@@ -3,7 +3,7 @@ import tasks
 import server/scenarios {
   FakeResponse, check_all_or_nothing, check_concurrent, power_loss, read_file, remove_file,
   start_command, Behavior, CommandResult, Peers, main_host, peer_address, read_file_bytes,
-  run_command, set_peer, set_peer_behavior, wait, write_file,
+  move_clock, run_command, set_peer, set_peer_behavior, wait, write_file,
 }
 import ./fake_servers { Limit, Wrapping }
 import ./model { Model, Round }
@@ -898,6 +898,148 @@ test "a price or a reading that's gone is shown as none" {
       2026-12-01  Meter  00:05               none  1,000.000 -> none  0.000 -> none         0.00      0.00      0.00
 
       """
+  })
+}
+
+// ## One line for no change
+
+const in_brief = "{steady_day} --brief"
+
+const steady_line = "No change for BAT1 from 2026-12-01 to 2026-12-01 since these days were last reported: earnings 28,800.00, 1 of 1 day final\n"
+
+// Moves a scene's clock back from March 1 to this day of December.
+fn start_in_december(day: Int) { move_clock(24h * (day - 91)) }
+
+test "a brief report is whole if there's new data, and then is one line, which is kept" {
+  with_steady_day(() => {
+    for date in ["2026-12-02", "2026-12-03"] { Peers.publish_steady_day(date) }
+    all_three = "--meter BAT1 --from 2026-12-01 --to 2026-12-03"
+    whole = run_command("{all_three} --dry-run")
+    expect changes_in(whole).starts_with("+86,400.00\n")
+    expect run_command("{all_three} --brief") == whole
+
+    line = "No change for BAT1 from 2026-12-01 to 2026-12-03 since these days were last reported: earnings 86,400.00, 3 of 3 days final\n"
+    expect run_command("{all_three} --brief{each("", " --detail")}")
+      == CommandResult { stdout: line }
+    expect copies() == [("000001.txt", whole.stdout), ("000002.txt", line)]
+  })
+}
+
+test "a one-line report saves its inputs, and can be named" {
+  with_steady_day(() => {
+    start_in_december(5)
+    _ = net_change(steady_day)
+    wait(24h)
+    expect run_command(in_brief) == CommandResult { stdout: steady_line }
+
+    publish_correction()
+    changes = changes_since(2)
+    expect changes.starts_with("+200.00\n") and changes.contains("Report of 2026-12-06")
+
+    whole = run_command("{steady_day} --dry-run")
+    expect changes_in(whole) == changes
+    expect run_command(in_brief) == whole
+  })
+}
+
+test "the line names the report that it's compared with, and has no detail" {
+  with_steady_day(() => {
+    _ = net_change(steady_day)
+    publish_correction()
+    _ = net_change(steady_day)
+
+    files_before = all_files()
+    expect run_command("{in_brief} --since 1 --detail") == run_command("{in_detail} --since 1")
+    expect run_command("{in_brief} --since 2 --detail") == CommandResult {
+      stdout: "No change for BAT1 from 2026-12-01 to 2026-12-01 since report 000002: earnings 29,000.00, 1 of 1 day final\n",
+    }
+
+    expect all_files() == files_before
+  })
+}
+
+test "a cent either way gives the whole report" {
+  (price, headline): (fake_servers.Price, Str) = each((100.01, "+0.01\n"), (99.99, "-0.01\n"))
+  with_steady_day(() => {
+    _ = net_change(steady_day)
+    Peers.publish("2026-12-01", "final", 0, 1, price)
+    run = run_command("{in_brief} --dry-run")
+    expect changes_in(run).starts_with(headline)
+    expect run == run_command("{steady_day} --dry-run")
+  })
+}
+
+test "the line ends at today if there's no --to, and a dry run doesn't keep it" {
+  with_steady_day(() => {
+    start_in_december(3)
+    Peers.publish_steady_day("2026-12-02")
+    Peers.publish("2026-12-02", "provisional", 0, 288, -150)
+    until_today = "--meter BAT1 --from 2026-12-01"
+    _ = net_change(until_today)
+
+    files_before = all_files()
+    expect run_command("{until_today} --brief --dry-run") == CommandResult {
+      stdout: "No change for BAT1 from 2026-12-01 to 2026-12-03 since these days were last reported: earnings -14,400.00, 1 of 3 days final\n",
+    }
+
+    expect all_files() == files_before
+  })
+}
+
+test "a server that fails is never reported as no change" {
+  with_steady_day(() => {
+    _ = net_change(steady_day)
+    files_before = all_files()
+    set_peer("market", :status(404))
+    expect_failure(in_brief, 1, "404")
+    expect all_files() == files_before
+  })
+}
+
+test "a new day with no data isn't a change" {
+  with_servers(() => {
+    expect run_command(in_brief) == CommandResult {
+      stdout: "No change for BAT1 from 2026-12-01 to 2026-12-01 since these days were last reported: earnings 0.00, 0 of 1 day final\n",
+    }
+  })
+}
+
+// Ways to revise December 1 to 4 that leave their total as it was.
+type ZeroSum = across_days | across_intervals | across_causes | reopened | settled | idle_new_day
+
+fn publish_zero_sum(revision: ZeroSum) {
+  if revision is :across_days | :across_intervals | :across_causes { publish_correction() }
+  match revision {
+    :across_days => Peers.publish("2026-12-02", "final", 0, 1, -100)
+    :across_intervals => Peers.publish("2026-12-01", "final", 1, 2, -100)
+    :across_causes => Peers.replace_first_readings("2026-12-02", 5, 0, 1000)
+    :reopened => Peers.publish("2026-12-01", "provisional", 0, 1, 100)
+    :settled => Peers.publish("2026-12-03", "final", 0, 1, 100)
+    :idle_new_day => {
+      Peers.publish("2026-12-04", "final", 0, 288, 100)
+      Peers.set_readings("2026-12-04", "actual", List.filled(48, (0, 0)))
+    }
+  }
+}
+
+test "a revision that comes to 0.00 is printed and kept whole before its inputs are saved" {
+  revision = each(ZeroSum.all)
+  with_steady_day(() => {
+    for date in ["2026-12-02", "2026-12-03"] { Peers.publish_steady_day(date) }
+    Peers.publish("2026-12-03", "provisional", 0, 1, 100)
+    _ = net_change("--meter BAT1 --from 2026-12-01 --to 2026-12-03")
+    publish_zero_sum(revision)
+
+    four_days = "--meter BAT1 --from 2026-12-01 --to 2026-12-04 --detail"
+    whole = run_command("{four_days} --dry-run")
+    expect changes_in(whole).starts_with("0.00\n")
+    for read_only in ["--dry-run", "--since 1"] {
+      expect run_command("{four_days} --brief {read_only}").stdout.starts_with("No change ")
+    }
+
+    expect run_command("{four_days} --brief") == whole
+    expect copies()[1].1 == whole.stdout
+    expect run_command("{four_days} --brief").stdout.starts_with("No change ")
   })
 }
 

@@ -14,17 +14,30 @@ pub fn text(
   since: Int? = none,
   details: List<DayDetail>? = none,
 ) -> Text {
-  baseline =
-    since.map(number => "report {archive.label(number)}") else "these days were last reported"
   ending = if details is some(days) { "\n{detail_table(days)}" } else { "" }
   """
     Earnings of meter {meter}, in dollars, by market day (UTC+10)
 
     {earnings_table(shown)}
-    Change since {baseline}: {signed(shown.difference)}
+    Change since {baseline(since)}: {signed(shown.difference)}
 
     {changes_table(shown)}{ending}
     """
+}
+
+// What `--brief` prints in place of the whole text.
+pub fn no_change_line(meter: Str, shown: Figures, since: Int?) -> Text {
+  (first, last) = (shown.entries[0].date, shown.entries[shown.entries.size - 1].date)
+  totals = "earnings {shown.total.current.earnings.text().with_commas()}, {final_count(shown)}"
+  "No change for {meter} from {first} to {last} since {baseline(since)}: {totals}\n"
+}
+
+fn baseline(since: Int?) -> Text {
+  since.map(number => "report {archive.label(number)}") else "these days were last reported"
+}
+
+fn final_count(shown: Figures) -> Text {
+  "{shown.final_days.with_commas()} of {shown.entries.size.with_noun("day", "days")} final"
 }
 
 type Row = List<Text>
@@ -44,7 +57,7 @@ fn earnings_table(shown: Figures) -> Text {
     row(
       "Total",
       quantities(shown.discharged, shown.charged) + amounts(shown.total.current),
-      "{shown.final_days.with_commas()} of {shown.entries.size.with_noun("day", "days")} final",
+      final_count(shown),
     )
   )
   unicode.format_table(rows, [:left, :right, :right, :right, :right, :right])
