@@ -1043,6 +1043,36 @@ test "a revision that comes to 0.00 is printed and kept whole before its inputs 
   })
 }
 
+test "a series of reports saves the same inputs with --brief as without it" (rounds: Rounds) {
+  set_time_limit(120s)
+  with_servers(() => {
+    var world = Model.new()
+    for round in rounds {
+      wait(1h * round.hours)
+      world.advance(round)
+      Peers.replace_with(world.servers())
+
+      whole = run_command("{three_days} --data usual")
+      brief = run_command("{three_days} --brief")
+      expect read_file_bytes("data/BAT1.inputs") == read_file_bytes("usual/BAT1.inputs")
+      if listed_days(changes_in(whole)).is_empty() {
+        expect brief.stdout.starts_with("No change ") and brief.stdout.count("\n") == 1
+      } else {
+        expect brief == whole
+      }
+    }
+  })
+}
+
+test "of several brief runs at once, one has the change and the others have the line" {
+  with_unreported_change(() => {
+    whole = run_command("{one_day} --dry-run")
+    runs = tasks.map_index(3, _ => run_command("{one_day} --brief"))
+    expect runs.count(run => run == whole) == 1
+    expect copies().map(file => file.1.starts_with("No change ")) == [false, false, true, true]
+  })
+}
+
 // ## Incomplete replies
 
 fn all_files() -> Map<Text, List<u8>> { main_host().edit_disk(disk => copy disk.files) }

@@ -42,6 +42,7 @@ pub data Round {
   to: DataDay?,
   is_dry_run: Bool,
   since: u8?,
+  is_brief: Bool,
 }
 
 type Hours = Int where 0 <= it <= 24
@@ -221,6 +222,7 @@ pub fn Model.report(edit self, round: Round) -> (Text, List<Text>) {
   var options = "--meter BAT1 --from {date(first)}"
   if round.to is not none { options += " --to {date(last)}" }
   if round.is_dry_run { options += " --dry-run" }
+  if round.is_brief { options += " --brief" }
 
   var known = @reports.size
   var baseline = "these days were last reported"
@@ -254,6 +256,13 @@ pub fn Model.report(edit self, round: Round) -> (Text, List<Text>) {
   (previous, current) = (earned(before), earned(after))
   difference = amount(current.0 + current.1 - previous.0 - previous.1, "+")
   final_days = "{after.count(now => gaps(now).is_empty())} of {after.size.with_noun("day", "days")}"
+  would_lose_revision = is_kept and not changes.is_empty()
+  if round.is_brief and difference == "0.00" and not would_lose_revision {
+    subject = "BAT1 from {date(first)} to {date(last)}"
+    totals = "earnings {amount(current.0 + current.1, "")}, {final_days} final"
+    return (options, ["No change for {subject} since {baseline}: {totals}"])
+  }
+
   report = """
     Earnings of meter BAT1, in dollars, by market day (UTC+10)
 

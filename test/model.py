@@ -1,7 +1,7 @@
 #!/usr/bin/env python3
 # Runs the built program twice over real HTTP, on every day from October 2021 to the end of 2026,
 # with random data that's revised in between. Both reports are compared with a plain model, and so
-# is the detail of what has changed since the first.
+# is the detail of what has changed since the first. A last run finds no change, and is one line.
 import datetime as dt
 import http.server
 import itertools
@@ -256,6 +256,13 @@ def check_detail(text, usual, previous, current):
         assert re.split(r"  +", line) == cells, (line, cells)
 
 
+def check_line(text, current):
+    cents = int(sum(add_up([model_earnings(*day) for day in current])) * 100)
+    final_days = sum(is_final for _, _, is_final in current)
+    assert text == (f"No change for BAT1 from {FIRST} to {LAST} since these days were last reported: "
+                    f"earnings {Decimal(cents).scaleb(-2):,.2f}, {final_days:,} of {len(DATES):,} days final\n"), text
+
+
 def run(*options):
     url = f"http://127.0.0.1:{server.server_port}"
     command = [os.environ["PROGRAM"], "--meter", "BAT1", "--from", str(FIRST), "--to", str(LAST), *options]
@@ -263,8 +270,8 @@ def run(*options):
     return subprocess.run(command, env=variables, check=True, stdout=subprocess.PIPE).stdout
 
 
-def run_report(copy_name):
-    printed = run()
+def run_report(copy_name, *options):
+    printed = run(*options)
     with open(f"data/BAT1.reports/{copy_name}", "rb") as kept:
         assert kept.read() == printed
     return printed.decode()
@@ -284,3 +291,4 @@ second = [model_day(*served[date]) for date in DATES]
 second_report = run_report("000002.txt")
 check_report(second_report, first, second)
 check_detail(run("--since", "1", "--detail").decode(), second_report, first, second)
+check_line(run_report("000003.txt", "--brief", "--detail"), second)
