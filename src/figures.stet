@@ -110,6 +110,7 @@ spec fn is_entry_for(entry: Entry, date: Date, previous: Reported?, day: Day) ->
     and is_nearest_kwh(entry.charged, day.intervals.sum(at => at.reading?.charged else 0))
     and entry.revision == changes.explain(previous?.day else Day.empty(), day)
     and is_fair_listing(entry.listing, previous, day)
+    and entry.is_listed() == has_news(previous, day)
 }
 
 // A day that has become or stopped being final is listed, and one that's just as it was isn't.
@@ -122,6 +123,17 @@ spec fn is_fair_listing(listing: Listing, previous: Reported?, day: Day) -> Bool
       and earlier.reported_on == was.on
       and earlier.status == was.day.status()
   }
+}
+
+// Whether a day's earnings have new or revised inputs, or it has become or stopped being final.
+spec fn has_news(previous: Reported?, day: Day) -> Bool {
+  (any cause: Cause {
+    changes.count_touched(previous?.day else Day.empty(), day, cause) != 0
+  }) or (previous is some(was) and (was.day.status() is :final) != (day.status() is :final))
+}
+
+pub spec fn has_any_news(history: History, days: Map<Date, Day>) -> Bool {
+  any day in days.entry_list() { has_news(history.days.get(day.key), day.value) }
 }
 
 // `previous` is none if no report has had this day.
@@ -148,6 +160,10 @@ pub fn Entry.of(date: Date, previous: Reported?, day: Day) -> Entry {
     listing,
     revision,
   }
+}
+
+fn Entry.is_listed(self) -> Bool {
+  @listing is :revised(_) or not @explanation.causes.is_empty()
 }
 
 // Energy is in sixths of a watt-hour.
@@ -199,9 +215,7 @@ pub type Figures {
   }
 
 // Whether the table of changes has a row for any day. It can, even if the headline is zero.
-pub fn Figures.lists_any_day(self) -> Bool {
-  @entries.any(entry => entry.listing is :revised(_) or not entry.explanation.causes.is_empty())
-}
+pub fn Figures.lists_any_day(self) -> Bool { @entries.any(entry => entry.is_listed()) }
 
 pub fn compare(history: History, days: Map<Date, Day>) -> Figures {
   // Each day has one entry, which compares it with the saved inputs for its own date.
@@ -209,6 +223,8 @@ pub fn compare(history: History, days: Map<Date, Day>) -> Figures {
   claim every at, day in days.entry_list() {
     is_entry_for(result.entries[at], day.key, history.days.get(day.key), day.value)
   }
+
+  claim result.lists_any_day() == has_any_news(history, days)
 
   // Written with `days.map`, this loses the proofs that a Revision's and a row's amounts add up.
   var entries = List<Entry>()

@@ -97,6 +97,18 @@ claim before io.write_stdout(printed) {
   }
 }
 
+// A revision is never forgotten behind "No change", even if it comes to nothing in total.
+claim before saved.save(_, _, _) {
+  any figures.compare(history, days) returned compared {
+    if figures.has_any_news(history, days) {
+      any report.text(_, shown, _, _) returned text {
+        identical(shown, compared)
+          and any io.write_stdout(printed) returned _ { printed == text.bytes }
+      }
+    }
+  }
+}
+
 // What's saved is what was just reported, and it replaces the file that it was compared with.
 claim before saved.save(folder, meter_id, history) {
   (any saved.load(from, id) returned _ { from == folder and id == meter_id })
@@ -322,6 +334,22 @@ fn run(options: Options) {
       and if listed is some(all) {
         any detail.compare(_, _) returned made { identical(all, made) }
       }
+  }
+
+  // There's just a line when `--brief` finds a headline of zero, and no news would be lost by it.
+  claim before report.no_change_line(meter_id, shown, named) {
+    options.is_brief
+      and shown.difference == 0
+      and meter_id == options.meter
+      and named == options.since?.parse_digits(10)
+  }
+
+  claim before report.text(_, shown, _, _) {
+    if options.is_brief and shown.difference == 0 {
+      not options.is_dry_run
+        and options.since is none
+        and any figures.compare(history, days) returned _ { figures.has_any_news(history, days) }
+    }
   }
 
   claim before archive.keep(to, meter_id, _, _) {
