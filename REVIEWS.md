@@ -50,3 +50,46 @@ README.md or NOTES.md allows each of these, but each could hurt a user. I saw th
 7. **Should `Retry-After: 60` twice fail a run?** Each server allowed a request every 0.2 s, and always asked for 60 s. A report of four days failed after 60 s, because refused requests came back together, and a second wait would end just past the two minutes.
 8. **Should a run wait for its turn with no limit?** A year's `--detail` that was left unread in a pipe, as under a pager, held up a run for BAT2 in the same folder until it was read.
 9. **Should a date in Retry-After go by the server's clock?** A server whose clock and Date header were a minute slow asked for a time 5 s later. It was asked again after 0.2 s.
+
+## 2027-01-08, second review, at 88eea84
+
+The code is the same as above, so I looked where that review didn't, and its cases' defaults hold here too. I found three more bugs. None of them gives a wrong figure or loses saved data.
+
+### What I tried
+
+All of it was with the built program, against local servers. I didn't try a real power cut, a network disk, or a user other than root.
+- https: a year's report, an untrusted certificate, one for another host, and handshakes that close, reset or stall. The token went only to the metering server.
+- Settings and options: addresses with a path, a query or IPv6, odd tokens, long meter ids, and the first and last dates allowed.
+- Replies: Adelaide's clock changes at each length of reading, editions out of order, the same content twice, 1xx statuses, trailers, a gzip bomb, huge exponents and deep nesting.
+- Servers that answer one request at a time, limit by queueing or by 503, or close each connection. A limit of four a minute on each server passed.
+- A failing disk: 87 runs, each with an error or a kill at one of its calls on the files. The change was always kept or shown again, and `--since` was exact or refused. A trace showed each file and its folder synced before the next step.
+- Files: output sent into its own copies and inputs, one data folder inside another, restored inputs, and a folder shared with the program as it was at 193fbad.
+- A nightly run of 60 months over five years of saved inputs took 11 s in all.
+
+### Bugs, worst first
+
+**1. A limit of 20 requests a minute fails an ordinary month, if the server queues requests instead of refusing them.**
+- Input: report 2026-01-01 to 2026-01-31. The market server answers every request with a whole 200, in the order that they came, and at most one every 3 s.
+- Right answer: 892,800.00, in about 90 s. README.md says "A rate limit just makes a report take longer". The same limit passed in 113 s when the server refused with 429, and a request that's sent alone never waits over 3 s.
+- What it did: it exited with 1 after 40 s: `can't get the prices for 2026-01-04: no response arrived in time`. That day had the four attempts that NOTES.md promises, but each waited behind the run's own requests. It failed too if the server skipped requests that had been given up. So did a metering server with no limit that works on one request at a time, at 2.6 s each, and at 3 s it failed just a week. At 2.4 s, January passed.
+
+**2. A server that answers one request on each connection often fails a month.**
+- Input: report 2026-01-01 to 2026-01-31, with one server for both addresses. It sends a whole HTTP/1.1 reply with a length, and closes the connection 0.1 s later, without having sent `Connection: close`.
+- Right answer: 892,800.00. HTTP lets a server close a connection at any time, and this one answers the first request on every new connection. With that header, all 20 runs passed.
+- What it did: 16 of 20 runs exited with 1 within 2 s: `the connection was closed or reset without a response`. In each, all four attempts for one day were sent on connections that had already been used. With two such servers, 4 of 10 runs failed. With a delay of 5 ms or less, none did.
+
+**3. Three more messages give advice that's meant for a programmer,** as in bug 4 above. The right answer is the same outcome, in a user's words.
+- The built program is copied to another folder by itself. It exits with 101, which README.md doesn't list. It rightly names the stet-tls file that it needs, and then says ``unless main's code is inside `with Tls = tls.Off {} { … }` (see TLS.md)``.
+- The prices come with `Content-Encoding: deflate`. It exits with 1, and says `For gzip, set Request.decompress`.
+- An https server's certificate is for another host. It exits with 1, and refers to `TLS.md`, which a user doesn't have.
+
+### For the owner to decide
+
+README.md or NOTES.md allows each of these, but each could hurt a user. I saw them all.
+1. **Should "No change" be possible when the last kept report has another total?** A correction of +200.00 was printed and kept as 000002.txt, at 29,000.00, and then the inputs couldn't be saved, so that run exited with 4. The market reversed the correction before the next run. That one said `No change ... since these days were last reported: earnings 28,800.00`, so no report shows the -200.00. The same happened, with no failed run to warn of it, after BAT1.inputs was restored from a backup made before report 2.
+2. **Should a missing BAT1.inputs stop a run when there are kept reports?** With that file removed, and 000001.txt and its snapshot still there, a correction of +200.00 was printed as +29,000.00 of new data. `--detail` said `No price or meter changes.`, and there was no warning.
+3. **Should an edition that vanishes be a price change?** After a report with final edition 2, the server sent only edition 1, as a stale cache would. A change of -200.00 was printed and saved, and the day stayed final.
+4. **Should an empty reply wipe out a final day?** `{"editions":[]}` gave -28,800.00, and so did no readings with `"errors":[{"message":"database unavailable"}]`. Both exited with 0. When the prices came back corrected, they were all new data, and only `--since 1` showed the correction.
+5. **Should a 503 be waited out for longer?** With no Retry-After, its four attempts take about 0.7 s. So an outage of one second failed a run. So did a limit of 20 requests a second that refuses with 503, on January.
+6. **Should a price that's been replaced fail a report?** One provisional price of 0.30000000000000004, for an interval that a final edition 2 covers, stopped all of January with exit 1. It will do so for as long as the server keeps that edition.
+7. **Should BAT1.inputs be allowed to be a link?** Linked to a file in the same folder, it's read but can't be saved. Every run printed and kept the same +200.00, and exited with 4. The message says to remove the link, which would make everything new data.
