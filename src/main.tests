@@ -752,6 +752,40 @@ test "a number means the report that has it now, and removing a copy affects no 
   })
 }
 
+fn move(from: Path, to: Path) { main_host().run_function(() => io.rename(from, to)) }
+
+fn copy_names(meter_id: Str = "BAT1") -> List<Text> { copies(meter_id).map(file => file.0) }
+
+test "a report whose copy was archived keeps its number, and can be named once that's back" {
+  with_steady_day(() => {
+    _ = net_change(steady_day)
+    move("data/BAT1.reports", "data/archived")
+    publish_correction()
+    expect net_change(steady_day) == "+200.00"
+    expect copy_names() == ["000002.txt"]
+    expect_cannot_name(1)
+
+    move("data/archived/000001.txt", "data/BAT1.reports/000001.txt")
+    expect net_since(1) == "+200.00" and net_since(2) == "0.00"
+  })
+}
+
+test "either a copy or a snapshot keeps its number taken, for its own meter" {
+  with_steady_day(() => {
+    for _ in 1..=3 { _ = net_change(steady_day) }
+    remove_file("data/BAT1.reports/000003.txt")
+    _ = net_change(steady_day)
+    expect copy_names() == ["000001.txt", "000002.txt", "000004.txt"]
+
+    main_host().run_function(() => io.remove_tree("data/BAT1.snapshots"))
+    expect net_change(steady_day) == "0.00"
+    expect copy_names() == ["000001.txt", "000002.txt", "000004.txt", "000005.txt"]
+
+    _ = net_change(steady_day.replace("BAT1", "BAT2"))
+    expect copy_names("BAT2") == ["000001.txt"]
+  })
+}
+
 test "a report whose inputs are damaged is refused, until a run saves them again" {
   with_steady_day(() => {
     _ = net_change(steady_day)
