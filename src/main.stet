@@ -59,14 +59,8 @@ claim before saved.save(folder, meter_id, history) {
   }
 }
 
-claim never uses files except [
-  files.read,
-  saved.lock,
-  snapshots.forget,
-  archive.keep,
-  snapshots.save,
-  saved.save,
-]
+// None of these can remove a file, or replace a copy or a snapshot, as their own claims say.
+claim never uses files except [files.read, saved.lock, archive.keep, snapshots.save, saved.save]
 
 // A run makes one report. It compares the days that were fetched with the inputs that were loaded.
 claim before figures.compare(history, days) {

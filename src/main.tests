@@ -786,6 +786,37 @@ test "either a copy or a snapshot keeps its number taken, for its own meter" {
   })
 }
 
+// The numbers of the copies that a user has put away when a report is run.
+type Away = List<FirstThree> where it.size <= 3
+type FirstThree = Int where 1 <= it <= 3
+
+test "whichever copies are away at each run, every report means the same once they're back" (
+  runs: [Away; 3],
+) {
+  set_time_limit(120s)
+  with_steady_day(() => {
+    _ = net_change(steady_day)
+    for at, away in runs {
+      files_before = all_files()
+      paths = away.map(number => "data/BAT1.reports/00000{number}.txt")
+      archived = files_before.filter((path, _) => paths.has(path))
+      for path, _ in archived { remove_file(path) }
+
+      Peers.publish("2026-12-01", "final", at, at + 1, 300)
+      expect net_change(steady_day) == "+200.00"
+      for path, contents in archived { write_file(path, contents) }
+
+      files_after = all_files()
+      expect files_before.all(
+        (path, contents) => path == "data/BAT1.inputs" or files_after.get(path) == contents
+      )
+    }
+
+    expect [1, 2, 3, 4].map(number => net_since(number))
+      == ["+600.00", "+400.00", "+200.00", "0.00"]
+  })
+}
+
 test "a report whose inputs are damaged is refused, until a run saves them again" {
   with_steady_day(() => {
     _ = net_change(steady_day)
