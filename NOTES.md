@@ -9,7 +9,7 @@
 3. Charging and discharging within one interval are never netted against each other.
 4. A day is final only when every interval has both a final price and an actual reading.
 5. Energy is paid at the latest price for the time when it flowed, and none is lost or counted twice.
-6. No revision goes unseen: the saved inputs are replaced only after the whole report that explains the change has been printed and kept, and never in part. A kept report is never changed or removed.
+6. No revision goes unseen: the saved inputs are replaced only after the whole report that explains the change has been printed and kept, and never in part. A kept report is never changed or removed. Whatever happens to its copy, no run removes or replaces a report's snapshot.
 7. A run that fails at a server changes nothing that's saved.
 8. Waiting and trying again never change a report.
 9. `--since N` compares with exactly the inputs as report N left them, whatever has run or been killed since, or else refuses. It changes no file.
@@ -42,7 +42,7 @@
 - The N of `--since` is digits alone, so `+2` and `2.0` exit with 2. A number that's too large for any report exits with 4.
 - In the detail, a price or a reading that's gone is valued at zero. A Meter row shows `old -> new` only for the direction that changed.
 - A day that has never been reported, and has no interval with both a price and a reading, isn't a change. So `--brief` can print its line even for a first report.
-- A copy's number may outgrow six digits, so 1000000.txt counts. 12.txt, 0000012.txt and a number of 2^63 or more are other names.
+- A report's number may outgrow six digits, so 1000000.txt and 1000000.snapshot count. 12.txt, 0000012.txt and a number of 2^63 or more are other names.
 - Runs on one machine that save in the same folder take turns. On a network disk, runs on different machines may not.
 - A report's date is the day when its run began.
 - A meter's id is letters, digits, - and _.

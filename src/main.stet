@@ -35,15 +35,17 @@ claim before archive.keep(_, _, _, kept) {
   archive.keep never called and any io.write_stdout(printed) returned _ { printed == kept.bytes }
 }
 
-// Wherever a run is stopped, a copy never has the snapshot of an earlier report with its number.
+// A report's number follows the last of its meter's copies and snapshots. So wherever a run is
+// stopped, its copy never has an earlier report's snapshot.
 claim before archive.keep(folder, meter_id, number, _) {
-  snapshots.forget(folder, meter_id, number) returned _
-}
-
-// The only snapshot that's ever removed is one whose number is free.
-claim before snapshots.forget(folder, meter_id, number) {
-  io.write_stdout returned _ and any archive.next_number(from, id) returned free {
-    from == folder and id == meter_id and free == number
+  any archive.last_number(copies_in, copies_of) returned last_copy {
+    any snapshots.last_number(snapshots_in, snapshots_of) returned last_snapshot {
+      copies_in == folder
+        and copies_of == meter_id
+        and snapshots_in == folder
+        and snapshots_of == meter_id
+        and number == max(last_copy, last_snapshot) + 1
+    }
   }
 }
 
@@ -281,10 +283,11 @@ fn is_line_enough(shown: figures.Figures, is_read_only: Bool) -> Bool {
   shown.difference == 0 and (is_read_only or not shown.lists_any_day())
 }
 
-// Returns the report's number.
+// Returns the report's number. The caller holds the folder's lock, so no other run can take it.
 fn keep_copy(folder: Path, meter_id: MeterId, text: Str) -> Int {
-  number = archive.next_number(folder, meter_id)
-  snapshots.forget(folder, meter_id, number)
+  // A snapshot whose copy is gone still counts, since that may only have been archived.
+  last = max(archive.last_number(folder, meter_id), snapshots.last_number(folder, meter_id))
+  number = last.checked_add(1) else fail error.other("there's no number left for it")
   archive.keep(folder, meter_id, number, text)
   number
 }
@@ -294,7 +297,6 @@ fn run(options: Options) {
     saved.save never called
       and saved.lock never called
       and archive.keep never called
-      and snapshots.forget never called
       and snapshots.save never called
   }
 

@@ -546,7 +546,7 @@ test "a report that can't be kept exits with 4, and leaves the inputs as they we
 
     remove_file("data/BAT1.reports")
     expect net_change(steady_day) == "+200.00"
-    expect copies() == [("000001.txt", blocked.stdout)]
+    expect copies() == [("000002.txt", blocked.stdout)]
   })
 }
 
@@ -570,11 +570,12 @@ test "whatever fails, the inputs are only replaced once their whole report is ke
     }
 
     (old_inputs, old_copies) = (read_file_bytes("data/BAT1.inputs"), copies())
-    name: Text = if has_copies { "000002.txt" } else { "000001.txt" }
-    with_new_copy = old_copies + [(name, run_command("{one_day} --dry-run").stdout)]
+    old_snapshot = all_files()["data/BAT1.snapshots/000001.snapshot"]
+    with_new_copy = old_copies + [(Text("000002.txt"), run_command("{one_day} --dry-run").stdout)]
 
     troubled = simulate(() => run_command(one_day))
     power_loss()
+    expect read_file_bytes("data/BAT1.snapshots/000001.snapshot") == old_snapshot
 
     // A save that's cut short can leave a hidden file, which isn't a copy.
     kept = copies().filter(file => not file.0.starts_with("."))
@@ -746,6 +747,7 @@ test "a number means the report that has it now, and removing a copy affects no 
     expect net_since(3) == "0.00"
 
     remove_file("data/BAT1.reports/000003.txt")
+    for label in ["000002", "000003"] { remove_file("data/BAT1.snapshots/{label}.snapshot") }
     _ = net_change(second_day)
     expect net_since(1) == "+155.00" and net_since(2) == "0.00"
     expect_cannot_name(3)
@@ -851,6 +853,7 @@ test "whatever fails, a number that's used again means the newer report or is re
     publish_correction()
     older = run_command(steady_day)
     remove_file("data/BAT1.reports/000002.txt")
+    remove_file("data/BAT1.snapshots/000002.snapshot")
     remove_file("data/BAT1.inputs")
     Peers.publish("2026-12-01", "final", 0, 1, 100)
     Peers.publish("2026-12-01", "final", 1, 2, 300)

@@ -31,20 +31,17 @@ DayPart is Bytes { is_saved = true }
 // A save spends most of its time waiting for the disk.
 const parts_saved_at_once = 16
 
+const extension = ".snapshot"
+
 fn home(folder: Path, meter: MeterId) -> Path { "{folder}/{meter}.snapshots" }
 
-fn file(snapshots: Path, number: Int) -> Path { "{snapshots}/{archive.label(number)}.snapshot" }
+fn file(snapshots: Path, number: Int) -> Path { "{snapshots}/{archive.label(number)}{extension}" }
 
 // Parts are beside the snapshots, so that saving one also syncs the names that a killed run left.
 fn part_file(snapshots: Path, hash: Hash) -> Path { "{snapshots}/{codec.hex(hash)}.part" }
 
-// Removes the snapshot of any earlier report with this number, whose copy a user has removed.
-pub fn forget(folder: Path, meter: MeterId, number: Int) {
-  claim never uses files except [io.remove]
-  claim before io.remove(removed, _) { removed == file(home(folder, meter), number) }
-  claim if succeeds { io.remove(_, true) returned _ }
-
-  io.remove(file(home(folder, meter), number))
+pub fn last_number(folder: Path, meter: MeterId) -> Int {
+  archive.highest_number_in(home(folder, meter), extension)
 }
 
 // The caller holds the folder's lock.
