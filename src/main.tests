@@ -1072,6 +1072,52 @@ test "a new day with no data isn't a change" {
   })
 }
 
+test "corrections that cancel out are shown by a brief dry run, and by a brief --since" {
+  with_steady_day(() => {
+    for date in ["2026-12-02", "2026-12-03"] { Peers.publish_steady_day(date) }
+    all_three = "--meter BAT1 --from 2026-12-01 --to 2026-12-03"
+    _ = net_change(all_three)
+    publish_zero_sum(:across_days)
+
+    files_before = all_files()
+    dry_run = run_command("{all_three} --brief --dry-run")
+    expect dry_run == run_command("{all_three} --dry-run")
+    expect changes_in(dry_run).starts_with("0.00\n")
+    expect listed_days(changes_in(dry_run)).filter(row => row.starts_with("Price"))
+      == ["Price changes 1 +200.00 0.00 +200.00", "Price changes 1 -200.00 0.00 -200.00"]
+
+    named = run_command("{all_three} --brief --since 1 --detail")
+    expect named == run_command("{all_three} --since 1 --detail")
+    expect named.stdout.count("  Price  00:05  ") == 2
+    expect all_files() == files_before
+
+    _ = net_change(all_three)
+    expect run_command("{all_three} --brief --since 2") == CommandResult {
+      stdout: "No change for BAT1 from 2026-12-01 to 2026-12-03 since report 000002: earnings 86,400.00, 3 of 3 days final\n",
+    }
+  })
+}
+
+test "a day that became final is a change to a brief run, but a correction that was undone isn't" {
+  with_steady_day(() => {
+    Peers.publish("2026-12-01", "provisional", 0, 288, 100)
+    _ = net_change(steady_day)
+    Peers.publish("2026-12-01", "final", 0, 288, 100)
+    for read_only in ["--dry-run", "--since 1"] {
+      run = run_command("{in_brief} {read_only}")
+      expect run == run_command("{steady_day} {read_only}") and run.stdout.contains(": 0.00\n")
+    }
+
+    _ = net_change(steady_day)
+    publish_correction()
+    _ = net_change(steady_day)
+    Peers.publish("2026-12-01", "final", 0, 1, 100)
+    expect run_command("{in_brief} --since 2") == CommandResult {
+      stdout: "No change for BAT1 from 2026-12-01 to 2026-12-01 since report 000002: earnings 28,800.00, 1 of 1 day final\n",
+    }
+  })
+}
+
 // Ways to revise December 1 to 4 that leave their total as it was.
 type ZeroSum = across_days | across_intervals | across_causes | reopened | settled | idle_new_day
 
