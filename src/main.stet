@@ -93,13 +93,12 @@ claim before io.write_stdout(printed) {
   }
 }
 
-// A revision is never forgotten behind "No change", even if it comes to nothing in total.
-claim before saved.save(_, _, _) {
+// A revision is never hidden behind "No change", even if it comes to nothing in total.
+claim before io.write_stdout(printed) {
   any figures.compare(history, days) returned compared {
     if figures.has_any_news(history, days) {
       any report.text(_, shown, _, _) returned text {
-        identical(shown, compared)
-          and any io.write_stdout(printed) returned _ { printed == text.bytes }
+        identical(shown, compared) and printed == text.bytes
       }
     }
   }
@@ -332,7 +331,7 @@ fn run(options: Options) {
       }
   }
 
-  // There's just a line when `--brief` finds a headline of zero, and no news would be lost by it.
+  // There's just a line when `--brief` finds a headline of zero, and no day has news.
   claim before report.no_change_line(meter_id, shown, named) {
     options.is_brief
       and shown.difference == 0
@@ -342,9 +341,7 @@ fn run(options: Options) {
 
   claim before report.text(_, shown, _, _) {
     if options.is_brief and shown.difference == 0 {
-      not options.is_dry_run
-        and options.since is none
-        and any figures.compare(history, days) returned _ { figures.has_any_news(history, days) }
+      any figures.compare(history, days) returned _ { figures.has_any_news(history, days) }
     }
   }
 

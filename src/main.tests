@@ -1136,7 +1136,7 @@ fn publish_zero_sum(revision: ZeroSum) {
   }
 }
 
-test "a revision that comes to 0.00 is printed and kept whole before its inputs are saved" {
+test "a revision that comes to 0.00 is printed whole by every kind of run, and kept whole" {
   revision = each(ZeroSum.all)
   with_steady_day(() => {
     for date in ["2026-12-02", "2026-12-03"] { Peers.publish_steady_day(date) }
@@ -1148,7 +1148,8 @@ test "a revision that comes to 0.00 is printed and kept whole before its inputs 
     whole = run_command("{four_days} --dry-run")
     expect changes_in(whole).starts_with("0.00\n")
     for read_only in ["--dry-run", "--since 1"] {
-      expect run_command("{four_days} --brief {read_only}").stdout.starts_with("No change ")
+      expect run_command("{four_days} --brief {read_only}")
+        == run_command("{four_days} {read_only}")
     }
 
     expect run_command("{four_days} --brief") == whole

@@ -256,8 +256,7 @@ pub fn Model.report(edit self, round: Round) -> (Text, List<Text>) {
   (previous, current) = (earned(before), earned(after))
   difference = amount(current.0 + current.1 - previous.0 - previous.1, "+")
   final_days = "{after.count(now => gaps(now).is_empty())} of {after.size.with_noun("day", "days")}"
-  would_lose_revision = is_kept and not changes.is_empty()
-  if round.is_brief and difference == "0.00" and not would_lose_revision {
+  if round.is_brief and difference == "0.00" and changes.is_empty() {
     subject = "BAT1 from {date(first)} to {date(last)}"
     totals = "earnings {amount(current.0 + current.1, "")}, {final_days} final"
     return (options, ["No change for {subject} since {baseline}: {totals}"])
