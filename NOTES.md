@@ -1,7 +1,7 @@
 # Notes
 
 ## Open questions about the spec
-1. Should `--brief` say "No change" when days were revised, but the headline is still 0.00? One day may gain 200.00 while another loses it, or a day may become or stop being final. The ticket asks for the line at any headline of 0.00, but saving the inputs then would break rule 6. So **a run that saves prints the whole report if its table of changes lists any day.** A dry run or `--since` replaces no inputs, so it prints the line as the ticket asks. Should those print the whole report too?
+None.
 
 ## Rules that must always hold
 1. The explained changes add up to the difference between reports, to the cent.
@@ -16,6 +16,7 @@
 10. The detail has every changed interval that's counted, and no other, and adds up to each day's price changes and meter changes to the cent, in all three columns.
 11. `--brief` never changes a figure, or which inputs are saved.
 12. With `--brief`, a report is either the one "No change" line, or exactly what it would be without the option.
+13. `--brief` never says "No change" when the whole report would list a changed day.
 
 ## Other rules
 - A day is the market's: midnight to midnight at UTC+10 all year, and not Adelaide's. So every day has 288 five-minute intervals, even when the clocks change.

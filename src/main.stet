@@ -277,9 +277,9 @@ fn load_baseline(folder: Path, meter_id: MeterId, since: Int?) -> saved.History 
   }
 }
 
-// Revisions can cancel out. A run that saves must still show them, since no later report will.
-fn is_line_enough(shown: figures.Figures, is_read_only: Bool) -> Bool {
-  shown.difference == 0 and (is_read_only or not shown.lists_any_day())
+// Revisions can cancel out, so the headline alone doesn't say.
+fn is_unchanged(shown: figures.Figures) -> Bool {
+  shown.difference == 0 and not shown.lists_any_day()
 }
 
 // Returns the report's number. The caller holds the folder's lock, so no other run can take it.
@@ -370,7 +370,7 @@ fn run(options: Options) {
   var history = load_baseline(folder, options.meter, since)
   days = fetch_days(servers, options.meter, dates)
   shown = figures.compare(history, days)
-  text = if options.is_brief and is_line_enough(shown, is_read_only) {
+  text = if options.is_brief and is_unchanged(shown) {
     report.no_change_line(options.meter, shown, since)
   } else {
     details = if options.has_detail { detail.compare(history, days) } else { none }
