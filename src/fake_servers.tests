@@ -21,6 +21,7 @@ pub data Limit {
   period: Duration,
   is_sliding: Bool = false,  // The period is counted back from each request, and not by the clock.
   is_shared: Bool = false,   // The two servers pool their allowances.
+  counts_refusals: Bool = false,
 }
 
 // How a server sends its list: with which status, beside which fields, and how much of it.
@@ -71,7 +72,7 @@ fn Servers.admit(edit self, request: PeerRequest) -> Bool {
   }
 
   has_room = recent.size < limit.requests * (if limit.is_shared { 2 } else { 1 })
-  if has_room { recent.push(request.at) }
+  if has_room or limit.counts_refusals { recent.push(request.at) }
   has_room
 }
 

@@ -1262,14 +1262,31 @@ test "a reply is used just if it's a 200 with no error and no next page" (
 
 // ## Rate limits
 
+// Reports this many steady days from 2026-01-01, which have to come to this total.
+fn expect_steady_total(days: Int, total: Str) {
+  first = Date { year: 2026, month: 1, day: 1 }
+  last = first.plus_days(days - 1) else panic("that's a date")
+  for date in first.through(last) { Peers.publish_steady_day("{date}") }
+
+  run = run_command("--meter BAT1 --from {first} --to {last}")
+  expect run.stderr == "" and run.exit_code == 0
+  expect run.stdout.contains("{total}  {days} of {days} days final")
+}
+
 test "a month is reported at twenty requests a second" {
   set_time_limit(120s)
   with_servers(() => {
-    for day in 1..=31 { Peers.publish_steady_day("2026-01-{day.zero_pad(2)}") }
     Peers.set_limit(Limit { requests: 20, period: 1s })
-    run = run_command("--meter BAT1 --from 2026-01-01 --to 2026-01-31")
-    expect run.stderr == "" and run.exit_code == 0
-    expect run.stdout.contains("892,800.00  31 of 31 days final")
+    expect_steady_total(31, "892,800.00")
+  })
+}
+
+test "a month or two is reported under a limit by the minute that counts its refusals" {
+  set_time_limit(120s)
+  (requests, days, total) = each((20, 31, "892,800.00"), (30, 59, "1,699,200.00"))
+  with_servers(() => {
+    Peers.set_limit(Limit { requests, period: 1m, is_sliding: true, counts_refusals: true })
+    expect_steady_total(days, total)
   })
 }
 
