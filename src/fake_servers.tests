@@ -15,13 +15,25 @@ pub shared type Servers {
   counted: Map<Text, List<Moment>> = Map(),
 }
 
-// Each server allows this many requests in each period, and answers the rest with a bare 429.
+// Each server allows this many requests in each period, and answers the rest with 429.
 pub data Limit {
   requests: Int,
   period: Duration,
   is_sliding: Bool = false,  // The period is counted back from each request, and not by the clock.
   is_shared: Bool = false,   // The two servers pool their allowances.
-  counts_refusals: Bool = false,
+  refusals: Refusals = :free,
+  retry_after_s: Int? = none,
+}
+
+// What a refused request uses up.
+pub type Refusals =
+  | free
+  | counted   // as much as any other request
+  | lock_out  // the whole allowance
+
+pub fn refusal(retry_after_s: Int?) -> FakeResponse {
+  seconds = retry_after_s else return FakeResponse { status: 429 }
+  FakeResponse { status: 429, headers: [("retry-after", "{seconds}")] }
 }
 
 // How a server sends its list: with which status, beside which fields, and how much of it.
@@ -32,7 +44,7 @@ pub fn Servers.new() -> Servers { Servers {} }
 pub Servers is Peers {
   fn respond(edit self, request: PeerRequest) -> FakeResponse {
     @arrivals.get_or_insert(request.peer, []).push(request.at)
-    if not @admit(request) { return FakeResponse { status: 429 } }
+    if not @admit(request) { return refusal(@limit?.retry_after_s) }
 
     if @failures.get(request.peer) is some(responses) {
       address = "{request.route} {request.query}"
@@ -71,8 +83,14 @@ fn Servers.admit(edit self, request: PeerRequest) -> Bool {
     recent.retain(at => at.ms() / limit.period.ms() == request.at.ms() / limit.period.ms())
   }
 
-  has_room = recent.size < limit.requests * (if limit.is_shared { 2 } else { 1 })
-  if has_room or limit.counts_refusals { recent.push(request.at) }
+  allowance = limit.requests * (if limit.is_shared { 2 } else { 1 })
+  has_room = recent.size < allowance
+  if has_room or limit.refusals is :counted {
+    recent.push(request.at)
+  } else if limit.refusals is :lock_out {
+    recent = List.filled(allowance, request.at)
+  }
+
   has_room
 }
 

@@ -5,7 +5,7 @@ import server/scenarios {
   start_command, Behavior, CommandResult, Peers, main_host, peer_address, read_file_bytes,
   move_clock, run_command, set_peer, set_peer_behavior, wait, write_file,
 }
-import ./fake_servers { Limit, Wrapping }
+import ./fake_servers { Limit, Refusals, Wrapping, refusal }
 import ./model { Model, Round }
 
 with scenarios
@@ -1285,7 +1285,7 @@ test "a month or two is reported under a limit by the minute that counts its ref
   set_time_limit(120s)
   (requests, days, total) = each((20, 31, "892,800.00"), (30, 59, "1,699,200.00"))
   with_servers(() => {
-    Peers.set_limit(Limit { requests, period: 1m, is_sliding: true, counts_refusals: true })
+    Peers.set_limit(Limit { requests, period: 1m, is_sliding: true, refusals: :counted })
     expect_steady_total(days, total)
   })
 }
@@ -1312,9 +1312,39 @@ test "a limit by the second or the minute never changes a report" (
   })
 }
 
-fn refusal(retry_after_s: Int?) -> FakeResponse {
-  seconds = retry_after_s else return FakeResponse { status: 429 }
-  FakeResponse { status: 429, headers: [("retry-after", "{seconds}")] }
+type PerMinute = Int where 20 <= it <= 40
+type Seconds = Int where 0 <= it <= 60
+type Tenths = Int where 0 <= it <= 20
+
+// The number of days decides how many requests are left to be refused together at the end.
+type Days = Int where 21 <= it <= 62
+
+test "no limit of twenty a minute or more that a quiet minute clears changes a report" (
+  per_minute: PerMinute,
+  is_sliding: Bool,
+  is_shared: Bool,
+  retry_after: Seconds?,
+  delays: [Tenths; 2],
+  days: Days,
+) {
+  set_time_limit(120s)
+  refusals = each(Refusals.all)
+  with_servers(() => {
+    publish_first_data()
+    options = "--meter BAT1 --from {time.date(Clock.now() - 24h * (days - 1))}"
+    unlimited = run_command("{options} --dry-run")
+    expect changes_in(unlimited).starts_with("+6,612.00")
+
+    for at, peer in ["market", "meter"] {
+      set_peer_behavior(peer, Behavior { delay: 100ms * delays[at] })
+    }
+
+    // A server that locks a client out, and says for how long, has to say the whole minute.
+    retry_after_s: Int? = retry_after.map(asked => if refusals is :lock_out { 60 } else { asked })
+    requests = if is_shared { per_minute / 2 } else { per_minute }
+    Peers.set_limit(Limit { requests, period: 1m, is_sliding, is_shared, refusals, retry_after_s })
+    expect run_command(options) == unlimited
+  })
 }
 
 // Together they ask for less than two minutes.
@@ -1346,6 +1376,18 @@ test "a year is reported at five requests a second, in little more time than tha
     Peers.publish_steady_day("2026-12-01")
     expect net_change("--meter BAT1 --from 2026-01-01 --to 2026-12-31") == "+28,800.00"
     expect time_spent_asking("market") < 100s
+  })
+}
+
+test "a limit by the second never makes a run wait for a quiet minute" {
+  set_time_limit(120s)
+  (requests, is_shared, refusals) = (each(1, 5, 20), each(false, true), each(Refusals.all))
+  with_servers(() => {
+    Peers.set_limit(Limit { requests, period: 1s, is_sliding: true, is_shared, refusals })
+    expect net_change("--meter BAT1 --from 2026-01-01 --to 2026-01-31") == "0.00"
+
+    times = (Peers.times_asked("market") + Peers.times_asked("meter")).sorted()
+    for at in 1..times.size { expect times[at] - times[at - 1] < 5s }
   })
 }
 
