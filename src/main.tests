@@ -1312,6 +1312,15 @@ test "a limit by the second or the minute never changes a report" (
   })
 }
 
+test "a minute that a server asks for is counted from its latest refusal" {
+  set_time_limit(120s)
+  with_servers(() => {
+    limit = Limit { requests: 12, period: 1m, is_sliding: true, is_shared: true }
+    Peers.set_limit(Limit { ..limit, refusals: :lock_out, retry_after_s: 60 })
+    expect_steady_total(25, "720,000.00")
+  })
+}
+
 type PerMinute = Int where 20 <= it <= 40
 type Seconds = Int where 0 <= it <= 60
 type Tenths = Int where 0 <= it <= 20

@@ -19,6 +19,14 @@ table usual_pause(refusals: Int) -> Duration {
   else  => 4s
 }
 
+// If refusals count toward a limit by the minute, asking again keeps it full. So when they've gone
+// on for longer than a limit by the second explains, every request stays quiet for a whole minute.
+const quiet_time = 61s
+const quiet_after = 30s
+
+// So few can't fill a limit of twenty, and the two minutes are better left for their Retry-After.
+const harmless_refusals = 12
+
 pub fn send(server: web.Client, path: Url, request: web.Request) -> web.SendResult {
   claim web.Http.send.calls.size <= 150
 
@@ -37,15 +45,17 @@ pub fn send(server: web.Client, path: Url, request: web.Request) -> web.SendResu
   var sent = client.send(path, request)
   if not is_rate_limited(sent) { return sent }
 
-  _place = Backlog.join()
+  _place = Backlog.join(Clock.monotonic())
   deadline = Clock.monotonic() + patience
   var time_left = patience
   for refusals in 1..max_rounds {
     // Each refusal so far has ended one round.
     invariant web.Http.send.calls.size <= refusals * attempts_per_round
 
-    pause = pause_after(refusals, web.retry_wait(sent), time_left) else break
-    if tasks.sleep(pause) is not :woke { break }
+    asked = web.retry_wait(sent)
+    Backlog.count_refusal(Clock.monotonic(), asked)
+    pause = pause_after(refusals, asked, time_left) else break
+    if tasks.sleep(pause) is not :woke or not wait_out_quiet() { break }
 
     sent = client.send(path, request)
     if not is_rate_limited(sent) { break }
@@ -70,19 +80,37 @@ fn pause_after(refusals: Int, asked: Duration, time_left: Duration) -> Duration?
   min(max(asked, usual_pause(refusals)), time_left)
 }
 
+// Returns false if the task is canceled. A refusal that was on its way can make the quiet longer.
+fn wait_out_quiet() -> Bool {
+  loop {
+    time_left = Backlog.quiet_end() - Clock.monotonic()
+    if time_left <= 0s { return true }
+    if tasks.sleep(time_left) is not :woke { return false }
+  }
+}
+
 // The requests that are waiting out a 429. New ones wait until it's empty, or they could use up
 // each period's allowance while an older one sleeps, until that runs out of time. It covers both
 // servers, since they may share a limit.
-shared port Backlog = Waiting { join, leave, is_empty }
+shared port Backlog = Waiting { join, leave, is_empty, count_refusal, quiet_end }
 
 default Backlog = Waiting {}
 
 const backlog_shrank = tasks.Notify.new()
 
-type Waiting { count: Int = 0 }
+type Waiting {
+  count: Int = 0,
+  since: MonotonicTime = MonotonicTime.distant_past(),  // when the first of them was refused
+  refusals: Int = 0,
+  quiet_until: MonotonicTime = MonotonicTime.distant_past(),
+}
+  // The quiet never outlasts anyone's two minutes.
+  claim @quiet_until - @since <= patience
+
 unique type Place {} cleanup Backlog.leave()
 
-fn Waiting.join(edit self) -> Place {
+fn Waiting.join(edit self, now: MonotonicTime) -> Place {
+  if @count == 0 { self = Waiting { since: now } }
   @count += 1
   Place {}
 }
@@ -93,3 +121,14 @@ fn Waiting.leave(edit self) {
 }
 
 fn Waiting.is_empty(self) -> Bool { @count == 0 }
+
+fn Waiting.count_refusal(edit self, now: MonotonicTime, asked: Duration) {
+  @refusals += 1
+  waited = now - @since
+
+  // A server that asks for a minute may count it from its latest refusal of any request.
+  needs_quiet = asked >= 1m or (waited >= quiet_after and @refusals > harmless_refusals)
+  if needs_quiet and waited + quiet_time <= patience { @quiet_until = now + quiet_time }
+}
+
+fn Waiting.quiet_end(self) -> MonotonicTime { @quiet_until }
