@@ -13,6 +13,7 @@ pub shared type Servers {
   arrivals: Map<Text, List<Moment>> = Map(),
   limit: Limit? = none,
   counted: Map<Text, List<Moment>> = Map(),
+  queue: Queue? = none,
 }
 
 // Each server allows this many requests in each period, and answers the rest with 429.
@@ -36,6 +37,9 @@ pub fn refusal(retry_after_s: Int?) -> FakeResponse {
   FakeResponse { status: 429, headers: [("retry-after", "{seconds}")] }
 }
 
+// These servers have one worker between them, who takes requests in order, even abandoned ones.
+type Queue { peers: List<Text>, work_times: List<Duration>, taken: Int = 0, free_at: Moment }
+
 // How a server sends its list: with which status, beside which fields, and how much of it.
 pub data Wrapping { status: Int = 200, fields: List<Text> = [], max_items: Size? = none }
 
@@ -43,34 +47,49 @@ pub fn Servers.new() -> Servers { Servers {} }
 
 pub Servers is Peers {
   fn respond(edit self, request: PeerRequest) -> FakeResponse {
-    @arrivals.get_or_insert(request.peer, []).push(request.at)
-    if not @admit(request) { return refusal(@limit?.retry_after_s) }
+    delay = @wait_in_queue(request)
+    FakeResponse { ..@answer(request), delay_ms: delay.ms() }
+  }
+}
 
-    if @failures.get(request.peer) is some(responses) {
-      address = "{request.route} {request.query}"
-      attempt = @attempts.get(address) else 0
-      @attempts[address] = attempt + 1
-      if responses.get(attempt) is some(response) { return response }
+fn Servers.wait_in_queue(edit self, request: PeerRequest) -> Duration {
+  edit queue = @queue else return 0s
+  if not queue.peers.has(request.peer) { return 0s }
+
+  work_time = queue.work_times[queue.taken % queue.work_times.size]
+  queue.taken += 1
+  queue.free_at = max(queue.free_at, request.at) + work_time
+  queue.free_at - request.at
+}
+
+fn Servers.answer(edit self, request: PeerRequest) -> FakeResponse {
+  @arrivals.get_or_insert(request.peer, []).push(request.at)
+  if not @admit(request) { return refusal(@limit?.retry_after_s) }
+
+  if @failures.get(request.peer) is some(responses) {
+    address = "{request.route} {request.query}"
+    attempt = @attempts.get(address) else 0
+    @attempts[address] = attempt + 1
+    if responses.get(attempt) is some(response) { return response }
+  }
+
+  wrapping = @wrappings.get(request.peer) else Wrapping {}
+  match request.route {
+    ["GET", "regions", "SA1", "prices", date] if request.peer == "market" => {
+      expect request.header("authorization") is none
+      listing("editions", @editions.get(date) else [], wrapping)
     }
-
-    wrapping = @wrappings.get(request.peer) else Wrapping {}
-    match request.route {
-      ["GET", "regions", "SA1", "prices", date] if request.peer == "market" => {
-        expect request.header("authorization") is none
-        listing("editions", @editions.get(date) else [], wrapping)
+    ["GET", "meters", "BAT1" | "BAT2", "readings"] if request.peer == "meter" => {
+      if request.header("authorization") != "Bearer placeholder" {
+        return FakeResponse { status: 401 }
       }
-      ["GET", "meters", "BAT1" | "BAT2", "readings"] if request.peer == "meter" => {
-        if request.header("authorization") != "Bearer placeholder" {
-          return FakeResponse { status: 401 }
-        }
 
-        from = time.parse(request.query["from"]) else panic("from is a timestamp")
-        expect time.parse(request.query["to"]) == from + 24h
-        expect "{time.time_of_day(from)}".starts_with("14:00")
-        listing("readings", @readings.get("{time.date(from + 10h)}") else [], wrapping)
-      }
-      else => FakeResponse { status: 404 }
+      from = time.parse(request.query["from"]) else panic("from is a timestamp")
+      expect time.parse(request.query["to"]) == from + 24h
+      expect "{time.time_of_day(from)}".starts_with("14:00")
+      listing("readings", @readings.get("{time.date(from + 10h)}") else [], wrapping)
     }
+    else => FakeResponse { status: 404 }
   }
 }
 
@@ -187,5 +206,10 @@ pub fn Servers.wrap_replies(edit self, peer: Str, take wrapping: Wrapping) {
 }
 
 pub fn Servers.set_limit(edit self, limit: Limit) { @limit = limit }
+
+// Each request takes the next of these times, which repeat.
+pub fn Servers.answer_in_turn(edit self, peers: [Text], work_times: [Duration]) {
+  @queue = Queue { peers, work_times, free_at: Moment.epoch() }
+}
 
 pub fn Servers.times_asked(self, peer: Str) -> List<Moment> { @arrivals.get(peer) else [] }

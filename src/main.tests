@@ -1459,3 +1459,30 @@ test "a request that fails ends the run at once, even while others are waiting" 
     expect Clock.monotonic() - started < 6s
   })
 }
+
+// ## Slow servers
+
+test "a month is reported from a market server that takes three seconds over each request" {
+  set_time_limit(120s)
+  with_servers(() => {
+    Peers.answer_in_turn(["market"], [3s])
+    expect_steady_total(31, "892,800.00")
+  })
+}
+
+test "a week is reported from one server for both addresses that takes five seconds over each" {
+  with_servers(() => {
+    Peers.answer_in_turn(["market", "meter"], [5s])
+    expect_steady_total(7, "201,600.00")
+  })
+}
+
+test "a server that never answers fails the run within five minutes" {
+  with_steady_day(() => {
+    _ = net_change(steady_day)
+    set_peer("meter", :stall)
+    started = Clock.monotonic()
+    expect_steady_day_refused("no response arrived in time")
+    expect Clock.monotonic() - started < 5m
+  })
+}
