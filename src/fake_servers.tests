@@ -47,8 +47,9 @@ pub fn Servers.new() -> Servers { Servers {} }
 
 pub Servers is Peers {
   fn respond(edit self, request: PeerRequest) -> FakeResponse {
-    delay = @wait_in_queue(request)
-    FakeResponse { ..@answer(request), delay_ms: delay.ms() }
+    var response = @answer(request)
+    response.delay_ms += @wait_in_queue(request).ms()
+    response
   }
 }
 

@@ -1328,6 +1328,10 @@ type Tenths = Int where 0 <= it <= 20
 // The number of days decides how many requests are left to be refused together at the end.
 type Days = Int where 21 <= it <= 62
 
+fn last_days(days: Days) -> Text {
+  "--meter BAT1 --from {time.date(Clock.now() - 24h * (days - 1))}"
+}
+
 test "no limit of twenty a minute or more that a quiet minute clears changes a report" (
   per_minute: PerMinute,
   is_sliding: Bool,
@@ -1340,7 +1344,7 @@ test "no limit of twenty a minute or more that a quiet minute clears changes a r
   refusals = each(Refusals.all)
   with_servers(() => {
     publish_first_data()
-    options = "--meter BAT1 --from {time.date(Clock.now() - 24h * (days - 1))}"
+    options = last_days(days)
     unlimited = run_command("{options} --dry-run")
     expect changes_in(unlimited).starts_with("+6,612.00")
 
@@ -1474,6 +1478,50 @@ test "a week is reported from one server for both addresses that takes five seco
   with_servers(() => {
     Peers.answer_in_turn(["market", "meter"], [5s])
     expect_steady_total(7, "201,600.00")
+  })
+}
+
+type TenthsOfWork = Int where 0 <= it <= 50
+type WorkTimes = List<TenthsOfWork> where 1 <= it.size <= 5
+
+test "a server that takes up to five seconds over each request in turn is asked for each just once" (
+  tenths: WorkTimes,
+  days: Days,
+) {
+  set_time_limit(120s)
+  peers: List<Text> = each(["market"], ["meter"], ["market", "meter"])
+  with_servers(() => {
+    publish_first_data()
+    options = last_days(days)
+    prompt = run_command("{options} --dry-run")
+    expect changes_in(prompt).starts_with("+6,612.00")
+
+    Peers.answer_in_turn(peers, tenths.map(count => 100ms * count))
+    expect run_command(options) == prompt
+    expect request_count() == 4 * days
+  })
+}
+
+test "a request that times out or loses its connection gets four attempts" {
+  unanswered = each(FakeResponse { delay_ms: 3_600_000 }, FakeResponse { status: 0 })
+  with_steady_day(() => {
+    Peers.answer_first("meter", List.filled(9, unanswered))
+    expect_steady_day_refused("response")
+    expect Peers.times_asked("meter").size == 4
+
+    Peers.answer_first("meter", List.filled(3, unanswered))
+    expect net_change(steady_day) == "+28,800.00"
+  })
+}
+
+test "a server that's unavailable may ask for 48 seconds in all" {
+  with_steady_day(() => {
+    Peers.answer_first("meter", [24, 25].map(s => FakeResponse { ..refusal(s), status: 503 }))
+    expect_steady_day_refused("503")
+    expect Peers.times_asked("meter").size == 2
+
+    Peers.answer_first("meter", [24, 23].map(s => FakeResponse { ..refusal(s), status: 503 }))
+    expect net_change(steady_day) == "+28,800.00"
   })
 }
 
