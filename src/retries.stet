@@ -7,9 +7,13 @@ const patience = 2m
 
 const max_attempts = 150
 
-// A round is one call of the client, which goes on after a brief failure, but stops at a 429.
+// A round of attempts goes on after a brief failure, but stops at a 429.
 const attempts_per_round = 4
 const max_rounds = max_attempts / attempts_per_round
+
+// An attempt may be the last of eight, two for each day that's being fetched, at a server that
+// takes five seconds over each in turn.
+const attempt_time = 50s
 
 // The short pauses suit a limit that spaces requests out, and together just outlast one by the
 // second. The long ones make the rounds last for two minutes.
@@ -30,19 +34,9 @@ const harmless_refusals = 12
 pub fn send(server: web.Client, path: Url, request: web.Request) -> web.SendResult {
   claim web.Http.send.calls.size <= 150
 
-  // A budget of retries would run out partway through a long report. The servers don't need its
-  // protection, since few days are fetched at once and the first request to give up ends the run.
-  retry = web.Retry {
-    max_attempts: attempts_per_round,
-    statuses: [408, 500, 502, 503, 504],
-    budget: false,
-  }
-
-  client = web.Client { ..server, retry }
-
   if not backlog_shrank.wait_until(() => Backlog.is_empty()) { return :canceled(none) }
 
-  var sent = client.send(path, request)
+  var sent = send_round(server, path, request)
   if not is_rate_limited(sent) { return sent }
 
   _place = Backlog.join(Clock.monotonic())
@@ -57,13 +51,27 @@ pub fn send(server: web.Client, path: Url, request: web.Request) -> web.SendResu
     pause = pause_after(refusals, asked, time_left) else break
     if tasks.sleep(pause) is not :woke or not wait_out_quiet() { break }
 
-    sent = client.send(path, request)
+    sent = send_round(server, path, request)
     if not is_rate_limited(sent) { break }
 
     time_left = deadline - Clock.monotonic()
   }
 
   sent
+}
+
+// A Client's own `retry` would stretch the 48 s that a 503 may ask for, along with its timeout.
+fn send_round(server: web.Client, path: Url, request: web.Request) -> web.SendResult {
+  claim web.Http.send.calls.size <= attempts_per_round
+
+  retry = web.Retry {
+    max_attempts: attempts_per_round,
+    statuses: [408, 500, 502, 503, 504],
+    retry_truncated: true,
+  }
+
+  client = web.Client { ..server, timeout: attempt_time, retry: none }
+  web.with_retries(request, retry, () => client.send(path, request))
 }
 
 // A 429 that came without readable headers doesn't count, since its Retry-After can't be obeyed.
