@@ -1514,6 +1514,16 @@ test "a request that times out or loses its connection gets four attempts" {
   })
 }
 
+test "no new request is sent while one that timed out is being tried again" {
+  with_servers(() => {
+    Peers.answer_in_turn(["market"], [1s])
+    stalled = Behavior { path: "/regions/SA1/prices/2026-01-01", response: :stall }
+    set_peer_behavior("market", stalled)
+    expect_failure("--meter BAT1 --from 2026-01-01", 1, "for 2026-01-01")
+    expect time_spent_asking("meter") < 51s
+  })
+}
+
 test "a server that's unavailable may ask for 48 seconds in all" {
   with_steady_day(() => {
     Peers.answer_first("meter", [24, 25].map(s => FakeResponse { ..refusal(s), status: 503 }))
