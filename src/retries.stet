@@ -39,7 +39,7 @@ pub fn send(server: web.Client, path: Url, request: web.Request) -> web.SendResu
   var sent = send_round(server, path, request)
   if not is_rate_limited(sent) { return sent }
 
-  _place = Backlog.join(Clock.monotonic())
+  _place = Backlog.join()
   deadline = Clock.monotonic() + patience
   var time_left = patience
   for refusals in 1..max_rounds {
@@ -70,8 +70,16 @@ fn send_round(server: web.Client, path: Url, request: web.Request) -> web.SendRe
     retry_truncated: true,
   }
 
-  client = web.Client { ..server, timeout: attempt_time, retry: none }
-  web.with_retries(request, retry, () => client.send(path, request))
+  network = web.Network { connect_timeout: attempt_time }
+  client = web.Client { ..server, timeout: attempt_time, retry: none, network }
+  var place: Place? = none
+  web.with_retries(request, retry, () => {
+    sent = client.send(path, request)
+
+    // A TLS handshake gets 25 s at most, so the next attempt needs a shorter queue.
+    if place is none and sent is :timed_out | :not_sent(:timed_out) { place = Backlog.join() }
+    sent
+  })
 }
 
 // A 429 that came without readable headers doesn't count, since its Retry-After can't be obeyed.
@@ -97,9 +105,9 @@ fn wait_out_quiet() -> Bool {
   }
 }
 
-// The requests that are waiting out a 429. New ones wait until it's empty, or they could use up
-// each period's allowance while an older one sleeps, until that runs out of time. It covers both
-// servers, since they may share a limit.
+// The requests that are waiting out a 429, or have timed out. New ones wait until it's empty, or
+// they could keep taking an older one's allowance or its turn, until that runs out of time. It
+// covers both servers, since they may share a limit or a queue.
 shared port Backlog = Waiting { join, leave, is_empty, count_refusal, quiet_end }
 
 default Backlog = Waiting {}
@@ -117,8 +125,8 @@ type Waiting {
 
 unique type Place {} cleanup Backlog.leave()
 
-fn Waiting.join(edit self, now: MonotonicTime) -> Place {
-  if @count == 0 { self = Waiting { since: now } }
+fn Waiting.join(edit self) -> Place {
+  if @count == 0 { @refusals = 0 }
   @count += 1
   Place {}
 }
@@ -131,6 +139,7 @@ fn Waiting.leave(edit self) {
 fn Waiting.is_empty(self) -> Bool { @count == 0 }
 
 fn Waiting.count_refusal(edit self, now: MonotonicTime, asked: Duration) {
+  if @refusals == 0 { self = Waiting { count: @count, since: now } }
   @refusals += 1
   waited = now - @since
 
