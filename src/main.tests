@@ -5,19 +5,23 @@ import server/scenarios {
   start_command, Behavior, CommandResult, Peers, main_host, peer_address, read_file_bytes,
   move_clock, run_command, set_peer, set_peer_behavior, wait, write_file,
 }
+import ./closing_server { Closing }
 import ./fake_servers { Limit, Refusals, Wrapping, refusal }
 import ./model { Model, Round }
 
 with scenarios
 with Peers = fake_servers.Servers.new()
 
-fn with_servers(scene: fn()) {
-  variables: [Str] = [
+fn server_settings() -> List<Text> {
+  [
     "MARKET_URL={peer_address("market")}",
     "METER_URL={peer_address("meter")}",
     "METER_TOKEN=placeholder",
   ]
-  scenarios.run(main, autostart: false, settings: variables, scene)
+}
+
+fn with_servers(scene: fn()) {
+  scenarios.run(main, autostart: false, settings: server_settings(), scene)
 }
 
 // The battery charges through the first half of the day, and discharges through the second.
@@ -1542,5 +1546,48 @@ test "a server that never answers fails the run within five minutes" {
     started = Clock.monotonic()
     expect_steady_day_refused("no response arrived in time")
     expect Clock.monotonic() - started < 5m
+  })
+}
+
+// ## Connections that are closed without warning
+
+// Runs a scene in which the same servers can also be reached through `closing_server.variables`.
+fn with_closing_server(closing: Closing, scene: fn()) {
+  scenarios.run(
+    main,
+    autostart: false,
+    settings: server_settings(),
+    beside: () => closing_server.serve(closing),
+    scene,
+  )
+}
+
+// From a millisecond to over half an hour.
+type Doublings = Int where 0 <= it <= 21
+
+test "a server that closes each connection, however soon or late, never changes a report" (
+  doublings: Doublings?,
+  sends_408: Bool,
+  hiccups: Hiccups,
+) {
+  set_time_limit(120s)
+  after = doublings.map(count => 1ms * (1 << count)) else 0s
+  with_closing_server(Closing { after, sends_408 }, () => {
+    publish_first_data()
+    usual = run_command("{last_days(31)} --dry-run")
+    expect changes_in(usual).starts_with("+6,612.00")
+
+    Peers.fail_first("market", hiccups.map(hiccup => hiccup.status))
+    expect run_command("{closing_server.variables} {last_days(31)}") == usual
+  })
+}
+
+test "a connection that's closed late takes none of the four attempts, and delays a run just once" {
+  closing = Closing { after: each(20s, 1h), sends_408: each(false, true) }
+  with_closing_server(closing, () => {
+    Peers.fail_first("market", List.filled(each(0, 3), u16(503)))
+    started = Clock.monotonic()
+    expect net_change("{closing_server.variables} {last_days(31)}") == "0.00"
+    expect Clock.monotonic() - started < 1m
   })
 }
