@@ -244,8 +244,9 @@ fn fetch_days(servers: Servers, meter_id: MeterId, dates: [Date]) -> Map<Date, D
     }
   }
 
-  // The first failure is reported once, so the client needn't log every attempt.
-  with Http = client.new_pool(quiet: true) {
+  // The first failure is reported once, so the client needn't log every attempt. An idle connection
+  // is closed before a request that timed out is sent again, in case the server is waiting on it.
+  with Http = client.new_pool(idle_timeout: 10s, quiet: true) {
     fetched = tasks.map(
       dates,
       max_tasks: days_fetched_at_once,

@@ -1,6 +1,7 @@
 // Trying a request again. The HTTP client handles brief failures, and a 429 is waited out here.
 import tasks
 import web
+import ./connections
 
 // It's counted from a request's first 429, and outlasts limits by the second or the minute.
 const patience = 2m
@@ -10,10 +11,6 @@ const max_attempts = 150
 // A round of attempts goes on after a brief failure, but stops at a 429.
 const attempts_per_round = 4
 const max_rounds = max_attempts / attempts_per_round
-
-// An attempt may be the last of eight, two for each day that's being fetched, at a server that
-// takes five seconds over each in turn.
-const attempt_time = 50s
 
 // The short pauses suit a limit that spaces requests out, and together just outlast one by the
 // second. The long ones make the rounds last for two minutes.
@@ -36,7 +33,8 @@ pub fn send(server: web.Client, path: Url, request: web.Request) -> web.SendResu
 
   if not backlog_shrank.wait_until(() => Backlog.is_empty()) { return :canceled(none) }
 
-  var sent = send_round(server, path, request)
+  var has_spare = true
+  var sent = send_round(server, path, request, edit has_spare)
   if not is_rate_limited(sent) { return sent }
 
   _place = Backlog.join()
@@ -44,14 +42,14 @@ pub fn send(server: web.Client, path: Url, request: web.Request) -> web.SendResu
   var time_left = patience
   for refusals in 1..max_rounds {
     // Each refusal so far has ended one round.
-    invariant web.Http.send.calls.size <= refusals * attempts_per_round
+    invariant web.Http.send.calls.size + Int(has_spare) <= refusals * attempts_per_round + 1
 
     asked = web.retry_wait(sent)
     Backlog.count_refusal(Clock.monotonic(), asked)
     pause = pause_after(refusals, asked, time_left) else break
     if tasks.sleep(pause) is not :woke or not wait_out_quiet() { break }
 
-    sent = send_round(server, path, request)
+    sent = send_round(server, path, request, edit has_spare)
     if not is_rate_limited(sent) { break }
 
     time_left = deadline - Clock.monotonic()
@@ -60,26 +58,43 @@ pub fn send(server: web.Client, path: Url, request: web.Request) -> web.SendResu
   sent
 }
 
-// A Client's own `retry` would stretch the 48 s that a 503 may ask for, along with its timeout.
-fn send_round(server: web.Client, path: Url, request: web.Request) -> web.SendResult {
-  claim web.Http.send.calls.size <= attempts_per_round
+// A request has one spare attempt, so that a reused connection doesn't cost it one of the others.
+fn send_round(
+  server: web.Client,
+  path: Url,
+  request: web.Request,
+  edit has_spare: Bool,
+) -> web.SendResult {
+  claim web.Http.send.calls.size + Int(has_spare) <= attempts_per_round + Int(old has_spare)
 
+  // On the Client, this would stretch the 48 s that a 503 may ask for, along with the timeout.
   retry = web.Retry {
     max_attempts: attempts_per_round,
     statuses: [408, 500, 502, 503, 504],
     retry_truncated: true,
   }
 
-  network = web.Network { connect_timeout: attempt_time }
-  client = web.Client { ..server, timeout: attempt_time, retry: none, network }
   var place: Place? = none
   web.with_retries(request, retry, () => {
-    sent = client.send(path, request)
+    may_reuse = connections.may_reuse(server)
+    sent = attempt(server, path, request, edit place)
+    if not (has_spare and may_reuse and connections.looks_abandoned(sent)) { return sent }
 
-    // A TLS handshake gets 25 s at most, so the next attempt needs a shorter queue.
-    if place is none and sent is :timed_out | :not_sent(:timed_out) { place = Backlog.join() }
-    sent
+    has_spare = false
+    attempt(server, path, request, edit place)
   })
+}
+
+// A TLS handshake gets 25 s at most, so after a timeout the next attempt needs a shorter queue.
+fn attempt(
+  server: web.Client,
+  path: Url,
+  request: web.Request,
+  edit place: Place?,
+) -> web.SendResult {
+  sent = connections.send(server, path, request)
+  if place is none and sent is :timed_out | :not_sent(:timed_out) { place = Backlog.join() }
+  sent
 }
 
 // A 429 that came without readable headers doesn't count, since its Retry-After can't be obeyed.
