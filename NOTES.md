@@ -34,7 +34,7 @@ None.
 - The table of changes lists a day if an interval that had both a price and a reading changed, or another now has both, even when the amounts cancel, or if it became or stopped being final. Confirming a price or an estimate at the same value isn't a change.
 - If any request fails, even with a 404, nothing is printed or saved. However long the report is, each request gets four attempts of 50 s if it times out, loses its connection, or gets a 408, 500, 502, 503 or 504. It gives up sooner if those ask it to wait more than 48 s in all. A 429 starts both counts again. One unanswered attempt isn't counted if it may have gone on a reused connection, which is once its server has answered another.
 - A request's two minutes begin at its first 429. Its pauses grow from 0.21 s to 4 s, unless Retry-After asks for more, and it's tried once more as the time ends. A 429 that's too damaged to show its Retry-After, as by bad gzip, fails the run at once.
-- Neither server is sent anything for 61 s after a 429 that asks for a minute or more, or once there have been more than twelve 429s over at least 30 s. That's counted from the latest 429, and is left out if it would end after the two minutes. So a limit that clears in 35 s is waited for as long as one that needs a minute.
+- No new or refused request goes to either server for 61 s after a 429 that asks for a minute or more, or once there have been more than twelve 429s over at least 30 s. That's counted from the latest 429, and is left out if it would end after the two minutes. So a limit that clears in 35 s is waited for as long as one that needs a minute.
 - While any request is waiting out a 429, or is being tried again after a timeout, no new one goes to either server. Four days are fetched at once, so a limit of under four requests a minute for each server can still fail a run.
 - A reply is refused if it's over 16 MiB, or has a time outside the day that was asked for, two prices for an interval in one edition, readings that overlap, or a reading that doesn't start on a multiple of its length.
 - A damaged file of saved inputs stops the run, and is never replaced. Removing it makes everything new data. `--since` doesn't read that file, so earlier reports can still be named, but later ones know nothing of the days that it had.

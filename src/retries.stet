@@ -1,4 +1,4 @@
-// Trying a request again. The HTTP client handles brief failures, and a 429 is waited out here.
+// Trying a request again. A brief failure gets a few quick attempts, and a 429 is waited out.
 import tasks
 import web
 import ./connections
