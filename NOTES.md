@@ -1,7 +1,7 @@
 # Notes
 
 ## Open questions about the spec
-None.
+1. Should a misleading Retry-After be able to fail a run, under a limit that one quiet minute clears? The ticket says that such a limit only takes longer, but also that the two minutes and the rules for Retry-After stay. **Where they clash, Retry-After wins.** A server that asks for 60 s twice fails a run. So can one that locks a client out for a minute but asks for less, if that makes twelve 429s or fewer in the first minute. Should a request have more than two minutes then?
 
 ## Rules that must always hold
 1. The explained changes add up to the difference between reports, to the cent.
