@@ -126,7 +126,8 @@ fn clock_face(date: Str, minutes: Int) -> Text {
   time.format(midnight + 1m * minutes)[..19]
 }
 
-pub type Price = Decimal(5)
+// It has one more decimal than the program accepts, so that a test can send too many.
+pub type Price = Decimal(6)
 
 // Adds an edition, with one price for the five-minute intervals from `first` up to `end`.
 pub fn Servers.publish(edit self, date: Str, status: Str, first: Int, end: Int, price: Price) {
@@ -174,14 +175,26 @@ fn reading(date: Str, quality: Str, minutes: Int, position: Int, out: Int, into:
 // Every five minutes has a final price of 100, and exports 1,000 kWh. So the day earns 28,800.00.
 pub fn Servers.publish_steady_day(edit self, date: Str, first: Int = 0) {
   @publish(date, "final", first, 288, 100)
+  @set_steady_readings(date, 1000, first)
+}
+
+// Replaces a date's readings with actual ones that export this many kWh every five minutes.
+pub fn Servers.set_steady_readings(edit self, date: Str, out: Int, first: Int = 0) {
   @readings[date] =
-    List.filled_by(288 - first, at => reading(date, "actual", 5, first + at, 1000, 0))
+    List.filled_by(288 - first, at => reading(date, "actual", 5, first + at, out, 0))
 }
 
 // Replaces a steady day's first readings with one that's this many minutes long.
-pub fn Servers.replace_first_readings(edit self, date: Str, minutes: Int, out: Int, into: Int) {
+pub fn Servers.replace_first_readings(
+  edit self,
+  date: Str,
+  minutes: Int,
+  out: Int,
+  into: Int,
+  quality: Str = "actual",
+) {
   @readings[date].remove_range(0, minutes / 5)
-  @readings[date].insert(0, reading(date, "actual", minutes, 0, out, into))
+  @readings[date].insert(0, reading(date, quality, minutes, 0, out, into))
 }
 
 // Both servers forget all that they had for a date.

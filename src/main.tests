@@ -67,6 +67,18 @@ test "it prints each day's earnings, and why a day isn't final" {
   })
 }
 
+// The first row of a report's table of earnings, without its padding.
+fn first_day_in(run: CommandResult) -> Text { unpadded(run.stdout.lines()[3]) }
+
+test "a half-hour reading is shared equally across a price spike, and its day is final" {
+  with_steady_day(() => {
+    Peers.replace_first_readings("2026-12-01", 30, 6000, 600)
+    Peers.publish("2026-12-01", "final", 0, 1, 10_000)
+    expect first_day_in(run_command(steady_day))
+      == "2026-12-01 288.000 0.600 38,700.00 -1,050.00 37,650.00 final"
+  })
+}
+
 // February 27 gets a correction and new readings, and February 28 gets a second reading.
 fn publish_revisions() {
   Peers.publish("2027-02-27", "final", 282, 288, 300)
@@ -159,6 +171,41 @@ test "a day that stops being final is listed once" {
       "This report 6,000.00 576.00 6,576.00 not final",
     ]
     expect settled_day_changes() == []
+  })
+}
+
+test "a reading that's revised before it has a price is no change, and then is new data" {
+  with_servers(() => {
+    Peers.set_steady_readings("2026-12-01", 1000)
+    _ = net_change(steady_day)
+
+    Peers.set_steady_readings("2026-12-01", 900)
+    unpriced = run_command(steady_day)
+    expect first_day_in(unpriced)
+      == "2026-12-01 259.200 0.000 0.00 0.00 0.00 not final: 288 prices missing"
+    expect changes_in(unpriced).starts_with("0.00\n") and listed_days(changes_in(unpriced)) == []
+
+    Peers.publish("2026-12-01", "final", 0, 288, 100)
+    expect listed_days(changes_in(run_command(steady_day))) == [
+      "2026-12-01 Report of 2027-03-01 0.00 0.00 0.00 not final",
+      "New data 288 +25,920.00 0.00 +25,920.00",
+      "This report 25,920.00 0.00 25,920.00 final",
+    ]
+  })
+}
+
+test "an edition that's no longer sent is a price change" {
+  with_steady_day(() => {
+    publish_correction()
+    _ = net_change(steady_day)
+
+    Peers.withdraw("2026-12-01")
+    Peers.publish_steady_day("2026-12-01")
+    expect listed_days(changes_in(run_command(steady_day))) == [
+      "2026-12-01 Report of 2027-03-01 29,000.00 0.00 29,000.00 final",
+      "Price changes 1 -200.00 0.00 -200.00",
+      "This report 28,800.00 0.00 28,800.00 final",
+    ]
   })
 }
 
@@ -792,6 +839,21 @@ test "either a copy or a snapshot keeps its number taken, for its own meter" {
   })
 }
 
+test "a number of seven digits is given, can be named, and stays taken" {
+  with_steady_day(() => {
+    write_file("data/BAT1.reports/999999.txt", "an earlier report")
+    _ = net_change(steady_day)
+    expect copy_names() == ["1000000.txt", "999999.txt"]
+
+    publish_correction()
+    expect net_since(1_000_000) == "+200.00"
+
+    remove_file("data/BAT1.reports/1000000.txt")
+    _ = net_change(steady_day)
+    expect copy_names() == ["1000001.txt", "999999.txt"]
+  })
+}
+
 // The numbers of the copies that a user has put away when a report is run.
 type Away = List<FirstThree> where it.size <= 3
 type FirstThree = Int where 1 <= it <= 3
@@ -820,6 +882,19 @@ test "whichever copies are away at each run, every report means the same once th
 
     expect [1, 2, 3, 4].map(number => net_since(number))
       == ["+600.00", "+400.00", "+200.00", "0.00"]
+  })
+}
+
+test "a copy whose line endings were changed can't be named, until its own bytes are back" {
+  with_steady_day(() => {
+    printed = run_command(steady_day).stdout
+    write_file("data/BAT1.reports/000001.txt", printed.replace("\n", "\r\n"))
+    publish_correction()
+    expect_cannot_name(1)
+    expect net_change(steady_day) == "+200.00"
+
+    write_file("data/BAT1.reports/000001.txt", printed)
+    expect net_since(1) == "+200.00"
   })
 }
 
@@ -1122,6 +1197,17 @@ test "a day that became final is a change to a brief run, but a correction that 
   })
 }
 
+test "a reading that's substituted with the same energy gives the whole report" {
+  with_steady_day(() => {
+    _ = net_change(steady_day)
+    Peers.replace_first_readings("2026-12-01", 5, 1000, 0, quality: "substituted")
+    run = run_command(in_brief)
+    expect changes_in(run).starts_with("0.00\n")
+    expect first_day_in(run)
+      == "2026-12-01 288.000 0.000 28,800.00 0.00 28,800.00 not final: 1 reading estimated"
+  })
+}
+
 // Ways to revise December 1 to 4 that leave their total as it was.
 type ZeroSum = across_days | across_intervals | across_causes | reopened | settled | idle_new_day
 
@@ -1223,6 +1309,14 @@ test "a reply that says it's incomplete is refused, and isn't booked as a loss" 
     whole = Wrapping { fields: [`"error":null`, `"next":null`, `"source":"x"`] }
     for server in ["market", "meter"] { Peers.wrap_replies(server, whole) }
     expect net_change(steady_day) == "0.00"
+  })
+}
+
+test "a price with six decimals is refused, even if a later edition replaces it" {
+  with_servers(() => {
+    Peers.publish("2026-12-01", "provisional", 0, 1, 100.000001)
+    Peers.publish_steady_day("2026-12-01")
+    expect_steady_day_refused("can't get the prices")
   })
 }
 

@@ -11,6 +11,8 @@ CASES = [
     (BUSY + b"Content-Length: 99\r\n\r\nbroken off", "429"),
     (BUSY + b"Content-Length: 8\r\nContent-Encoding: gzip\r\n\r\nnot gzip", "429"),
     (b'HTTP/1.1 200 OK\r\n\r\n{"editions": []}' + b" " * (16 << 20), "too large"),
+    (b'HTTP/1.1 200 OK\r\n\r\n{"editions": [', "may be incomplete"),
+    (b"HTTP/1.1 503 Unavailable\r\nContent-Length: 8\r\nContent-Encoding: gzip\r\n\r\nnot gzip", "503"),
 ]
 
 
