@@ -36,12 +36,12 @@ fn publish_first_data() {
   Peers.set_readings("2027-02-28", "estimated", [(600, 200)])
 }
 
-const three_days = "--meter BAT1 --from 2027-02-27"
+const from_february_27 = "--meter BAT1 --from 2027-02-27"
 
 test "it prints each day's earnings, and why a day isn't final" {
   with_servers(() => {
     publish_first_data()
-    expect run_command(three_days) == CommandResult {
+    expect run_command(from_february_27) == CommandResult {
       stdout: """
         Earnings of meter BAT1, in dollars, by market day (UTC+10)
 
@@ -71,10 +71,10 @@ test "it prints each day's earnings, and why a day isn't final" {
 fn first_day_in(run: CommandResult) -> Text { unpadded(run.stdout.lines()[3]) }
 
 test "a half-hour reading is shared equally across a price spike, and its day is final" {
-  with_steady_day(() => {
+  with_december_1(() => {
     Peers.replace_first_readings("2026-12-01", 30, 6000, 600)
     Peers.publish("2026-12-01", "final", 0, 1, 10_000)
-    expect first_day_in(run_command(steady_day))
+    expect first_day_in(run_command(december_1))
       == "2026-12-01 288.000 0.600 38,700.00 -1,050.00 37,650.00 final"
   })
 }
@@ -99,11 +99,11 @@ fn net_change(arguments: Str) -> Text { changes_in(run_command(arguments)).lines
 test "a report weeks later explains each change, and the next has none" {
   with_servers(() => {
     publish_first_data()
-    expect net_change(three_days) == "+6,612.00"
+    expect net_change(from_february_27) == "+6,612.00"
 
     wait(24h * 21)
     publish_revisions()
-    expect changes_in(run_command("{three_days} --to 2027-02-28")) == """
+    expect changes_in(run_command("{from_february_27} --to 2027-02-28")) == """
       -100.00
 
       Day         Cause                 Intervals  Discharging  Charging  Earnings  Status
@@ -121,38 +121,38 @@ test "a report weeks later explains each change, and the next has none" {
                   This report                         6,074.00    438.00  6,512.00
 
       """
-    expect net_change(three_days) == "0.00"
+    expect net_change(from_february_27) == "0.00"
   })
 }
 
 test "a day that a report leaves out keeps its changes for a later one" {
   with_servers(() => {
     publish_first_data()
-    _ = net_change(three_days)
+    _ = net_change(from_february_27)
     publish_revisions()
     expect net_change("--meter BAT1 --from 2027-02-28") == "-90.00"
-    expect net_change(three_days) == "-10.00"
+    expect net_change(from_february_27) == "-10.00"
   })
 }
 
-const settled_day = "--meter BAT1 --from 2027-02-27 --to 2027-02-27"
+const february_27 = "--meter BAT1 --from 2027-02-27 --to 2027-02-27"
 
 fn unpadded(line: Str) -> Text { line.words().list().join(" ") }
 
 // The rows that a report has for February 27 in its table of changes, without their padding.
-fn settled_day_changes() -> List<Text> { listed_days(changes_in(run_command(settled_day))) }
+fn february_27_changes() -> List<Text> { listed_days(changes_in(run_command(february_27))) }
 
 test "a day whose data has all been withdrawn is explained once, and is new when it comes back" {
   with_servers(() => {
     publish_first_data()
-    _ = net_change(settled_day)
+    _ = net_change(february_27)
 
     Peers.withdraw("2027-02-27")
-    expect net_change(settled_day) == "-6,576.00"
-    expect settled_day_changes() == []
+    expect net_change(february_27) == "-6,576.00"
+    expect february_27_changes() == []
 
     publish_first_data()
-    expect settled_day_changes() == [
+    expect february_27_changes() == [
       "2027-02-27 Report of 2027-03-01 0.00 0.00 0.00 not final",
       "New data 288 +6,000.00 +576.00 +6,576.00",
       "This report 6,000.00 576.00 6,576.00 final",
@@ -163,30 +163,30 @@ test "a day whose data has all been withdrawn is explained once, and is new when
 test "a day that stops being final is listed once" {
   with_servers(() => {
     publish_first_data()
-    _ = net_change(settled_day)
+    _ = net_change(february_27)
 
     Peers.publish("2027-02-27", "provisional", 0, 1, -20)
-    expect settled_day_changes() == [
+    expect february_27_changes() == [
       "2027-02-27 Report of 2027-03-01 6,000.00 576.00 6,576.00 final",
       "This report 6,000.00 576.00 6,576.00 not final",
     ]
-    expect settled_day_changes() == []
+    expect february_27_changes() == []
   })
 }
 
 test "a reading that's revised before it has a price is no change, and then is new data" {
   with_servers(() => {
     Peers.set_steady_readings("2026-12-01", 1000)
-    _ = net_change(steady_day)
+    _ = net_change(december_1)
 
     Peers.set_steady_readings("2026-12-01", 900)
-    unpriced = run_command(steady_day)
+    unpriced = run_command(december_1)
     expect first_day_in(unpriced)
       == "2026-12-01 259.200 0.000 0.00 0.00 0.00 not final: 288 prices missing"
     expect changes_in(unpriced).starts_with("0.00\n") and listed_days(changes_in(unpriced)) == []
 
     Peers.publish("2026-12-01", "final", 0, 288, 100)
-    expect listed_days(changes_in(run_command(steady_day))) == [
+    expect listed_days(changes_in(run_command(december_1))) == [
       "2026-12-01 Report of 2027-03-01 0.00 0.00 0.00 not final",
       "New data 288 +25,920.00 0.00 +25,920.00",
       "This report 25,920.00 0.00 25,920.00 final",
@@ -195,13 +195,13 @@ test "a reading that's revised before it has a price is no change, and then is n
 }
 
 test "an edition that's no longer sent is a price change" {
-  with_steady_day(() => {
+  with_december_1(() => {
     publish_correction()
-    _ = net_change(steady_day)
+    _ = net_change(december_1)
 
     Peers.withdraw("2026-12-01")
     Peers.publish_steady_day("2026-12-01")
-    expect listed_days(changes_in(run_command(steady_day))) == [
+    expect listed_days(changes_in(run_command(december_1))) == [
       "2026-12-01 Report of 2027-03-01 29,000.00 0.00 29,000.00 final",
       "Price changes 1 -200.00 0.00 -200.00",
       "This report 28,800.00 0.00 28,800.00 final",
@@ -212,15 +212,15 @@ test "an edition that's no longer sent is a price change" {
 test "a change is dated from the last report that had its day, even one that found no change" {
   with_servers(() => {
     publish_first_data()
-    _ = net_change(settled_day)
+    _ = net_change(february_27)
     wait(24h)
-    expect net_change(settled_day) == "0.00"
+    expect net_change(february_27) == "0.00"
 
     wait(24h)
-    _ = net_change("{settled_day} --dry-run")
+    _ = net_change("{february_27} --dry-run")
     _ = net_change("--meter BAT1 --from 2027-02-28")
     publish_revisions()
-    expect settled_day_changes()[0].starts_with("2027-02-27 Report of 2027-03-02 ")
+    expect february_27_changes()[0].starts_with("2027-02-27 Report of 2027-03-02 ")
   })
 }
 
@@ -228,29 +228,29 @@ test "today begins at 14:00 UTC, for the last day, the limit on dates and a repo
   with_servers(() => {
     publish_first_data()
     wait(4h + 59m)
-    expect run_command(three_days).stdout.contains("1 of 3 days final")
+    expect run_command(from_february_27).stdout.contains("1 of 3 days final")
     expect_failure("--meter BAT1 --from 2027-03-02", 2, "which is 2027-03-01 in market time")
 
     wait(each(1m, 9h))
-    expect run_command(three_days).stdout.contains("1 of 4 days final")
+    expect run_command(from_february_27).stdout.contains("1 of 4 days final")
     expect net_change("--meter BAT1 --from 2027-03-02 --to 2027-03-02") == "0.00"
-    expect_failure("{three_days} --to 2027-03-03", 2, "which is 2027-03-02 in market time")
+    expect_failure("{from_february_27} --to 2027-03-03", 2, "which is 2027-03-02 in market time")
 
     publish_revisions()
-    expect settled_day_changes()[0].starts_with("2027-02-27 Report of 2027-03-02 ")
+    expect february_27_changes()[0].starts_with("2027-02-27 Report of 2027-03-02 ")
   })
 }
 
 test "a dry run, another meter and another folder leave the saved inputs alone" {
   with_servers(() => {
     publish_first_data()
-    expect net_change("{three_days} --dry-run") == "+6,612.00"
-    expect net_change(three_days) == "+6,612.00"
+    expect net_change("{from_february_27} --dry-run") == "+6,612.00"
+    expect net_change(from_february_27) == "+6,612.00"
     publish_revisions()
-    expect net_change("{three_days} --dry-run") == "-100.00"
+    expect net_change("{from_february_27} --dry-run") == "-100.00"
     expect net_change("--meter BAT2 --from 2027-02-27") == "+6,512.00"
-    expect net_change("{three_days} --data elsewhere/inputs") == "+6,512.00"
-    expect net_change(three_days) == "-100.00"
+    expect net_change("{from_february_27} --data elsewhere/inputs") == "+6,512.00"
+    expect net_change(from_february_27) == "-100.00"
   })
 }
 
@@ -277,18 +277,22 @@ test "a series of reports, over any ranges and with dry runs, agrees with a plai
 
 test "a damaged file is reported, and isn't replaced" {
   with_servers(() => {
-    _ = net_change(three_days)
+    _ = net_change(from_february_27)
     write_file("data/BAT1.inputs", "junk")
-    expect_failure(three_days, 4, "is damaged")
+    expect_failure(from_february_27, 4, "is damaged")
     expect read_file_bytes("data/BAT1.inputs") == "junk".bytes
   })
 }
 
 test "a file that can't be read is an error, and never a first report" {
   with_servers(() => {
-    _ = net_change(three_days)
+    _ = net_change(from_february_27)
     main_host().edit_disk((edit disk) => disk.denied = ["data/BAT1.inputs"])
-    expect_failure(each(three_days, "{three_days} --dry-run"), 4, "can't read the saved inputs")
+    expect_failure(
+      each(from_february_27, "{from_february_27} --dry-run"),
+      4,
+      "can't read the saved inputs",
+    )
   })
 }
 
@@ -301,21 +305,25 @@ fn expect_failure(arguments: Str, exit_code: u8, message: Str) {
 test "a wrong option or setting exits with 2" {
   with_servers(() => {
     expect_failure("--meter BAT1 --from 2027-02-28 --to 2027-02-27", 2, "--from is after --to")
-    expect_failure("{three_days} --to 2027-03-02", 2, "can't go past today")
+    expect_failure("{from_february_27} --to 2027-03-02", 2, "can't go past today")
     expect_failure("--meter BAT1 --from 9999-12-31", 2, "can't go past today")
     expect_failure("--meter BAT1 --from 2021-09-30", 2, "five-minute settlement")
     expect_failure("--meter BAT1 --from 2027-02-30", 2, "--from")
     expect_failure("--meter ../BAT1 --from 2027-02-27", 2, "must be letters, digits, - and _")
-    expect_failure("MARKET_URL= {three_days}", 2, "MARKET_URL")
-    expect_failure("METER_URL=nowhere {three_days}", 2, "METER_URL")
-    expect_failure("METER_TOKEN='Bearer placeholder' {three_days}", 2, "Set it to just the token")
+    expect_failure("MARKET_URL= {from_february_27}", 2, "MARKET_URL")
+    expect_failure("METER_URL=nowhere {from_february_27}", 2, "METER_URL")
+    expect_failure(
+      "METER_TOKEN='Bearer placeholder' {from_february_27}",
+      2,
+      "Set it to just the token",
+    )
   })
 }
 
 test "a token for plain http to another machine is refused, with advice that a user can follow" {
   address = each("http://meter.example", "http://192.0.2.1:8080/api", "http://localhost.example")
   with_servers(() => {
-    expect run_command("METER_URL={address} {three_days}") == CommandResult {
+    expect run_command("METER_URL={address} {from_february_27}") == CommandResult {
       exit_code: 2,
       stderr: "battery-revenue: METER_TOKEN needs METER_URL to be https, or on this machine\n",
     }
@@ -328,7 +336,7 @@ test "a redirect is refused, with no advice that's meant for a programmer" {
   with_servers(() => {
     set_peer("market", :status(301))
     expect_failure(
-      settled_day,
+      february_27,
       1,
       "2027-02-27: the reply is a redirect (301), which isn't followed\n",
     )
@@ -355,29 +363,29 @@ test "a request gets four attempts" {
   with_servers(() => {
     publish_first_data()
     Peers.fail_first(peer, [503; 4])
-    expect_failure(settled_day, 1, "503")
+    expect_failure(february_27, 1, "503")
     Peers.fail_first(peer, [503; 3])
-    expect net_change(settled_day) == "+6,576.00"
+    expect net_change(february_27) == "+6,576.00"
   })
 }
 
 test "a 408 or a 500 gets four attempts too" {
   status: u16 = each(408, 500)
-  with_steady_day(() => {
+  with_december_1(() => {
     Peers.fail_first("meter", [status; 9])
-    expect_steady_day_refused("{status}")
+    expect_december_1_refused("{status}")
     expect Peers.times_asked("meter").size == 4
 
     Peers.fail_first("meter", [500, 408, 503])
-    expect net_change(steady_day) == "+28,800.00"
+    expect net_change(december_1) == "+28,800.00"
   })
 }
 
 test "a 429 neither uses up another failure's attempts nor lends it two minutes" {
   (status, attempts) = each((u16(404), 1), (501, 1), (503, 4))
-  with_steady_day(() => {
+  with_december_1(() => {
     Peers.fail_first("meter", List.filled(5, u16(429)) + List.filled(9, status))
-    expect_steady_day_refused("{status}")
+    expect_december_1_refused("{status}")
     expect Peers.times_asked("meter").size == 5 + attempts
   })
 }
@@ -426,19 +434,19 @@ test "servers that answer each request by its fourth attempt give the same repor
 test "a wrong meter or token is an error" {
   with_servers(() => {
     expect_failure("--meter OTHER --from 2027-03-01", 1, "404")
-    expect_failure("METER_TOKEN=wrong {three_days}", 1, "401")
+    expect_failure("METER_TOKEN=wrong {from_february_27}", 1, "401")
   })
 }
 
 // ## Failures, and runs at the same time
 
-const one_day = "--meter BAT1 --from 2027-02-28 --to 2027-02-28"
+const february_28 = "--meter BAT1 --from 2027-02-28 --to 2027-02-28"
 
 // Runs a scene in which February 28 has been reported, and has lost $90 since.
 fn with_unreported_change(scene: fn()) {
   with_servers(() => {
     publish_first_data()
-    _ = net_change(one_day)
+    _ = net_change(february_28)
     publish_revisions()
     scene()
   })
@@ -446,11 +454,11 @@ fn with_unreported_change(scene: fn()) {
 
 test "a change that couldn't be printed is kept for the next report" {
   with_unreported_change(() => {
-    process = start_command(one_day)
+    process = start_command(february_28)
     process.close_output()
     expect process.wait_for_exit(1m) == 3
     expect copies().size == 1
-    expect net_change(one_day) == "-90.00"
+    expect net_change(february_28) == "-90.00"
   })
 }
 
@@ -459,7 +467,7 @@ test "a server that fails for one day leaves every day's saved inputs alone" {
     saved_before = read_file_bytes("data/BAT1.inputs")
     failing = Behavior { path: "/regions/SA1/prices/2027-03-01", response: :status(500) }
     set_peer_behavior("market", failing)
-    expect_failure(three_days, 1, "can't get the prices for 2027-03-01")
+    expect_failure(from_february_27, 1, "can't get the prices for 2027-03-01")
     expect read_file_bytes("data/BAT1.inputs") == saved_before
   })
 }
@@ -467,9 +475,9 @@ test "a server that fails for one day leaves every day's saved inputs alone" {
 test "whatever fails, a change is printed before it's forgotten" {
   set_time_limit(120s)
   with_unreported_change(() => {
-    whole_report = run_command("{one_day} --dry-run").stdout
-    troubled = simulate(() => run_command(one_day))
-    next = run_command(one_day)
+    whole_report = run_command("{february_28} --dry-run").stdout
+    troubled = simulate(() => run_command(february_28))
+    next = run_command(february_28)
     if next.stdout == whole_report {
       expect troubled.exit_code != 0
     } else {
@@ -482,8 +490,8 @@ test "whatever fails, the saved inputs are the old ones or the new ones" {
   set_time_limit(120s)
   with_unreported_change(
     () => check_all_or_nothing(
-      one_day,
-      reads: ["{one_day} --dry-run"],
+      february_28,
+      reads: ["{february_28} --dry-run"],
       // A report that's stopped before saving may have no snapshot. The next has a new number.
       ignored_files: ["data/BAT1.snapshots/000002.snapshot"],
     )
@@ -492,9 +500,13 @@ test "whatever fails, the saved inputs are the old ones or the new ones" {
 
 test "two runs at once act as if one ran after the other" {
   set_time_limit(120s)
-  other =
-    each(one_day, "{one_day} --dry-run", "{one_day} --since 1", "--meter BAT1 --from 2027-03-01")
-  with_unreported_change(() => check_concurrent(one_day, other))
+  other = each(
+    february_28,
+    "{february_28} --dry-run",
+    "{february_28} --since 1",
+    "--meter BAT1 --from 2027-03-01",
+  )
+  with_unreported_change(() => check_concurrent(february_28, other))
 }
 
 test "a slow run doesn't undo a later run's correction" {
@@ -502,47 +514,56 @@ test "a slow run doesn't undo a later run's correction" {
     // The slow run has its prices, and is waiting for its readings, when the price is corrected.
     set_peer_behavior("meter", Behavior { delay: 5s })
     reported = tasks.all(
-      () => net_change(one_day),
+      () => net_change(february_28),
       () => {
         wait(2s)
         set_peer_behavior("meter", Behavior {})
         Peers.publish("2027-02-28", "final", 0, 12, 100)
-        net_change(one_day)
+        net_change(february_28)
       },
     )
     expect reported == ("-90.00", "-6.00")
-    expect net_change(one_day) == "0.00"
+    expect net_change(february_28) == "0.00"
   })
 }
 
 test "a report that can't be saved exits with 4, and the next one repeats its changes" {
   with_unreported_change(() => {
     main_host().edit_disk((edit disk) => disk.free_bytes = 0)
-    run = run_command(one_day)
+    run = run_command(february_28)
     expect run.exit_code == 4 and run.stderr.contains("the next report may repeat these changes")
-    expect run_command("{one_day} --dry-run").stdout == run.stdout
+    expect run_command("{february_28} --dry-run").stdout == run.stdout
   })
 }
 
 test "of several runs at once, just one reports the change" {
   with_unreported_change(() => {
-    expect tasks.map_index(3, _ => net_change(one_day)).sorted() == ["-90.00", "0.00", "0.00"]
+    expect tasks.map_index(3, _ => net_change(february_28)).sorted() == ["-90.00", "0.00", "0.00"]
     expect copies().map(file => file.1.contains("reported: -90.00")) == [false, true, false, false]
   })
 }
 
 // ## Copies of reports
 
-const steady_day = "--meter BAT1 --from 2026-12-01 --to 2026-12-01"
+const december_1 = "--meter BAT1 --from 2026-12-01 --to 2026-12-01"
 
-fn with_steady_day(scene: fn()) {
+fn with_december_1(scene: fn()) {
   with_servers(() => {
     Peers.publish_steady_day("2026-12-01")
     scene()
   })
 }
 
-// It adds $200 to the steady day.
+const december_1_to_3 = "--meter BAT1 --from 2026-12-01 --to 2026-12-03"
+
+fn with_december_1_to_3(scene: fn()) {
+  with_december_1(() => {
+    for date in ["2026-12-02", "2026-12-03"] { Peers.publish_steady_day(date) }
+    scene()
+  })
+}
+
+// It adds $200 to December 1.
 fn publish_correction() { Peers.publish("2026-12-01", "final", 0, 1, 300) }
 
 // The name and text of each file among a meter's copies.
@@ -553,11 +574,11 @@ fn copies(meter_id: Str = "BAT1") -> List<(Text, Text)> {
 }
 
 test "a report that's thrown away once it's printed can still be read" {
-  with_steady_day(() => {
-    first = run_command(steady_day)
+  with_december_1(() => {
+    first = run_command(december_1)
     publish_correction()
-    lost = run_command(steady_day)
-    last = run_command(steady_day)
+    lost = run_command(december_1)
+    last = run_command(december_1)
     expect copies()
       == [("000001.txt", first.stdout), ("000002.txt", lost.stdout), ("000003.txt", last.stdout)]
     expect changes_in(first).starts_with("+28,800.00\n")
@@ -567,48 +588,48 @@ test "a report that's thrown away once it's printed can still be read" {
 }
 
 test "a copy takes its meter's next number, and a dry run keeps none" {
-  with_steady_day(() => {
+  with_december_1(() => {
     for name in ["000002.txt", "000007.txt", "notes.txt"] {
       write_file("data/BAT1.reports/{name}", "this is {name}")
     }
 
     earlier = copies()
-    _ = net_change("{steady_day} --dry-run")
+    _ = net_change("{december_1} --dry-run")
     expect copies() == earlier
 
-    first = run_command(steady_day)
-    second = run_command(steady_day.replace("BAT1", "BAT2"))
+    first = run_command(december_1)
+    second = run_command(december_1.replace("BAT1", "BAT2"))
     expect copies() == [earlier[0], earlier[1], ("000008.txt", first.stdout), earlier[2]]
     expect copies("BAT2") == [("000001.txt", second.stdout)]
   })
 }
 
 test "a report that can't be kept exits with 4, and leaves the inputs as they were" {
-  with_steady_day(() => {
-    _ = net_change(steady_day)
+  with_december_1(() => {
+    _ = net_change(december_1)
     old_inputs = read_file_bytes("data/BAT1.inputs")
     main_host().run_function(() => io.remove_tree("data/BAT1.reports"))
     write_file("data/BAT1.reports", "in the way")
     publish_correction()
 
-    blocked = run_command(steady_day)
+    blocked = run_command(december_1)
     expect blocked.exit_code == 4 and blocked.stderr.contains("can't keep a copy of the report")
     expect read_file_bytes("data/BAT1.inputs") == old_inputs
 
     remove_file("data/BAT1.reports")
-    expect net_change(steady_day) == "+200.00"
+    expect net_change(december_1) == "+200.00"
     expect copies() == [("000002.txt", blocked.stdout)]
   })
 }
 
 test "a copy stays even if the inputs then can't be saved" {
-  with_steady_day(() => {
+  with_december_1(() => {
     // That's room for the report, but not for its inputs.
     main_host().edit_disk((edit disk) => disk.max_file_size = 1500)
-    run = run_command(steady_day)
+    run = run_command(december_1)
     expect run.exit_code == 4 and run.stderr.contains("can't save the inputs")
     expect copies() == [("000001.txt", run.stdout)]
-    expect net_change("{steady_day} --dry-run") == "+28,800.00"
+    expect net_change("{december_1} --dry-run") == "+28,800.00"
   })
 }
 
@@ -622,9 +643,10 @@ test "whatever fails, the inputs are only replaced once their whole report is ke
 
     (old_inputs, old_copies) = (read_file_bytes("data/BAT1.inputs"), copies())
     old_snapshot = all_files()["data/BAT1.snapshots/000001.snapshot"]
-    with_new_copy = old_copies + [(Text("000002.txt"), run_command("{one_day} --dry-run").stdout)]
+    with_new_copy =
+      old_copies + [(Text("000002.txt"), run_command("{february_28} --dry-run").stdout)]
 
-    troubled = simulate(() => run_command(one_day))
+    troubled = simulate(() => run_command(february_28))
     power_loss()
     expect read_file_bytes("data/BAT1.snapshots/000001.snapshot") == old_snapshot
 
@@ -639,13 +661,13 @@ test "whatever fails, the inputs are only replaced once their whole report is ke
 }
 
 test "the inputs aren't replaced unless the report's snapshot is saved" {
-  with_steady_day(() => {
-    _ = net_change(steady_day)
+  with_december_1(() => {
+    _ = net_change(december_1)
     old_inputs = read_file_bytes("data/BAT1.inputs")
     parts = all_files().keys().filter(path => path.ends_with(".part"))
     main_host().edit_disk((edit disk) => disk.denied = parts)
 
-    run = run_command(one_day)
+    run = run_command(february_28)
     expect run.exit_code == 4 and run.stderr.contains("can't save the inputs")
     expect read_file_bytes("data/BAT1.inputs") == old_inputs
   })
@@ -654,7 +676,7 @@ test "the inputs aren't replaced unless the report's snapshot is saved" {
 // ## Comparing with a kept report
 
 // What `--since` prints from its headline's amount on. It mustn't change any file.
-fn changes_since(number: Int, arguments: Str = steady_day) -> Text {
+fn changes_since(number: Int, arguments: Str = december_1) -> Text {
   files_before = all_files()
   run = run_command("{arguments} --since {number}")
   expect run.stderr == "" and run.exit_code == 0
@@ -663,7 +685,7 @@ fn changes_since(number: Int, arguments: Str = steady_day) -> Text {
     else panic("the headline names the report")
 }
 
-fn net_since(number: Int, arguments: Str = steady_day) -> Text {
+fn net_since(number: Int, arguments: Str = december_1) -> Text {
   changes_since(number, arguments).lines()[0]
 }
 
@@ -677,28 +699,28 @@ fn expect_early_failure(arguments: Str, exit_code: u8, message: Str) {
   expect (all_files(), request_count()) == before
 }
 
-fn expect_cannot_name(number: Int, arguments: Str = steady_day) {
+fn expect_cannot_name(number: Int, arguments: Str = december_1) {
   expect_early_failure("{arguments} --since {number}", 4, "report {number.zero_pad(6)}")
 }
 
-// Three reports: of the steady day, of its correction, and of a new reading for the same interval.
+// Three reports: of December 1, of its correction, and of a new reading for the same interval.
 fn report_two_revisions() {
-  _ = net_change(steady_day)
+  _ = net_change(december_1)
   publish_correction()
-  _ = net_change(steady_day)
+  _ = net_change(december_1)
   Peers.replace_first_readings("2026-12-01", 5, 900, 50)
-  _ = net_change(steady_day)
+  _ = net_change(december_1)
 }
 
 test "any kept report can be named, with or without its zeros or a dry run" {
-  with_steady_day(() => {
+  with_december_1(() => {
     report_two_revisions()
     expect [1, 2, 3].map(number => net_since(number)) == ["+155.00", "-45.00", "0.00"]
 
     files_before = all_files()
-    plain = run_command("{steady_day} --since 2")
+    plain = run_command("{december_1} --since 2")
     for other in ["000002", "000002 --dry-run", "0000000000000000000000002"] {
-      expect run_command("{steady_day} --since {other}") == plain
+      expect run_command("{december_1} --since {other}") == plain
     }
 
     expect all_files() == files_before
@@ -713,12 +735,12 @@ fn listed_days(changes: Str) -> List<Text> {
 }
 
 test "what happened between the named report and now doesn't show" {
-  with_steady_day(() => {
-    _ = net_change(steady_day)
+  with_december_1(() => {
+    _ = net_change(december_1)
     Peers.set_readings("2026-12-01", "actual", [])
-    expect net_change(steady_day) == "-28,800.00"
+    expect net_change(december_1) == "-28,800.00"
     Peers.publish_steady_day("2026-12-01")
-    _ = net_change(steady_day)
+    _ = net_change(december_1)
 
     expect net_since(1) == "0.00" and listed_days(changes_since(1)) == []
     expect net_since(2) == "+28,800.00"
@@ -728,70 +750,68 @@ test "what happened between the named report and now doesn't show" {
       "This report 28,800.00 0.00 28,800.00 final",
     ]
     for number in [1, 2] {
-      expect changes_since(number, in_detail)
+      expect changes_since(number, december_1_in_detail)
         == "{changes_since(number)}\nNo price or meter changes.\n"
     }
   })
 }
 
-const second_day = "--meter BAT1 --from 2026-12-02 --to 2026-12-02"
+const december_2 = "--meter BAT1 --from 2026-12-02 --to 2026-12-02"
 
 test "each day is compared with the last report that had it, up to the named one" {
-  with_steady_day(() => {
-    for date in ["2026-12-02", "2026-12-03"] { Peers.publish_steady_day(date) }
-    all_three = "--meter BAT1 --from 2026-12-01 --to 2026-12-03"
-    _ = net_change(steady_day)
+  with_december_1_to_3(() => {
+    _ = net_change(december_1)
     wait(24h)
-    _ = net_change(second_day)
+    _ = net_change(december_2)
     wait(24h)
     publish_correction()
-    _ = net_change(all_three)
+    _ = net_change(december_1_to_3)
 
-    expect net_since(2, all_three) == "+29,000.00"
-    expect listed_days(changes_since(2, all_three)) == [
+    expect net_since(2, december_1_to_3) == "+29,000.00"
+    expect listed_days(changes_since(2, december_1_to_3)) == [
       "2026-12-01 Report of 2027-03-01 28,800.00 0.00 28,800.00 final",
       "Price changes 1 +200.00 0.00 +200.00",
       "This report 29,000.00 0.00 29,000.00 final",
       "2026-12-03 New data 288 +28,800.00 0.00 +28,800.00",
     ]
-    expect net_since(1, all_three) == "+57,800.00"
-    expect listed_days(changes_since(1, all_three))[3].starts_with("2026-12-02 New data 288 ")
+    expect net_since(1, december_1_to_3) == "+57,800.00"
+    expect listed_days(changes_since(1, december_1_to_3))[3].starts_with("2026-12-02 New data 288 ")
   })
 }
 
 test "a report from before snapshots can't be named, but its days count for later ones" {
-  with_steady_day(() => {
-    _ = net_change(steady_day)
+  with_december_1(() => {
+    _ = net_change(december_1)
     main_host().run_function(() => io.remove_tree("data/BAT1.snapshots"))
     for number in [1, 9] { expect_cannot_name(number) }
 
-    _ = net_change(second_day)
+    _ = net_change(december_2)
     publish_correction()
-    _ = net_change(steady_day)
+    _ = net_change(december_1)
     expect net_since(2) == "+200.00"
     expect listed_days(changes_since(2))[1] == "Price changes 1 +200.00 0.00 +200.00"
     expect_cannot_name(1)
-    expect_cannot_name(2, steady_day.replace("BAT1", "BAT2"))
+    expect_cannot_name(2, december_1.replace("BAT1", "BAT2"))
   })
 }
 
 test "--since takes a whole number above zero, however large" {
-  with_steady_day(() => {
+  with_december_1(() => {
     expect_cannot_name(1)
-    _ = net_change(steady_day)
+    _ = net_change(december_1)
     for wrong in [
       "0", "000000", "last", "-1", "+1", "1.0", "1e0", "1_0", "' 1'", "''", "000001.txt",
     ] {
-      expect_early_failure("{steady_day} --since {wrong}", 2, "--since")
+      expect_early_failure("{december_1} --since {wrong}", 2, "--since")
     }
 
     expect_cannot_name(Int.max_value())
-    expect_early_failure("{steady_day} --since {"9".repeat(30)}", 4, "9".repeat(30))
+    expect_early_failure("{december_1} --since {"9".repeat(30)}", 4, "9".repeat(30))
   })
 }
 
 test "a number means the report that has it now, and removing a copy affects no other" {
-  with_steady_day(() => {
+  with_december_1(() => {
     report_two_revisions()
     remove_file("data/BAT1.reports/000002.txt")
     expect_cannot_name(2)
@@ -799,7 +819,7 @@ test "a number means the report that has it now, and removing a copy affects no 
 
     remove_file("data/BAT1.reports/000003.txt")
     for label in ["000002", "000003"] { remove_file("data/BAT1.snapshots/{label}.snapshot") }
-    _ = net_change(second_day)
+    _ = net_change(december_2)
     expect net_since(1) == "+155.00" and net_since(2) == "0.00"
     expect_cannot_name(3)
   })
@@ -810,11 +830,11 @@ fn move(from: Path, to: Path) { main_host().run_function(() => io.rename(from, t
 fn copy_names(meter_id: Str = "BAT1") -> List<Text> { copies(meter_id).map(file => file.0) }
 
 test "a report whose copy was archived keeps its number, and can be named once that's back" {
-  with_steady_day(() => {
-    _ = net_change(steady_day)
+  with_december_1(() => {
+    _ = net_change(december_1)
     move("data/BAT1.reports", "data/archived")
     publish_correction()
-    expect net_change(steady_day) == "+200.00"
+    expect net_change(december_1) == "+200.00"
     expect copy_names() == ["000002.txt"]
     expect_cannot_name(1)
 
@@ -824,32 +844,32 @@ test "a report whose copy was archived keeps its number, and can be named once t
 }
 
 test "either a copy or a snapshot keeps its number taken, for its own meter" {
-  with_steady_day(() => {
-    for _ in 1..=3 { _ = net_change(steady_day) }
+  with_december_1(() => {
+    for _ in 1..=3 { _ = net_change(december_1) }
     remove_file("data/BAT1.reports/000003.txt")
-    _ = net_change(steady_day)
+    _ = net_change(december_1)
     expect copy_names() == ["000001.txt", "000002.txt", "000004.txt"]
 
     main_host().run_function(() => io.remove_tree("data/BAT1.snapshots"))
-    expect net_change(steady_day) == "0.00"
+    expect net_change(december_1) == "0.00"
     expect copy_names() == ["000001.txt", "000002.txt", "000004.txt", "000005.txt"]
 
-    _ = net_change(steady_day.replace("BAT1", "BAT2"))
+    _ = net_change(december_1.replace("BAT1", "BAT2"))
     expect copy_names("BAT2") == ["000001.txt"]
   })
 }
 
 test "a number of seven digits is given, can be named, and stays taken" {
-  with_steady_day(() => {
+  with_december_1(() => {
     write_file("data/BAT1.reports/999999.txt", "an earlier report")
-    _ = net_change(steady_day)
+    _ = net_change(december_1)
     expect copy_names() == ["1000000.txt", "999999.txt"]
 
     publish_correction()
     expect net_since(1_000_000) == "+200.00"
 
     remove_file("data/BAT1.reports/1000000.txt")
-    _ = net_change(steady_day)
+    _ = net_change(december_1)
     expect copy_names() == ["1000001.txt", "999999.txt"]
   })
 }
@@ -862,8 +882,8 @@ test "whichever copies are away at each run, every report means the same once th
   runs: [Away; 3],
 ) {
   set_time_limit(120s)
-  with_steady_day(() => {
-    _ = net_change(steady_day)
+  with_december_1(() => {
+    _ = net_change(december_1)
     for at, away in runs {
       files_before = all_files()
       paths = away.map(number => "data/BAT1.reports/00000{number}.txt")
@@ -871,7 +891,7 @@ test "whichever copies are away at each run, every report means the same once th
       for path, _ in archived { remove_file(path) }
 
       Peers.publish("2026-12-01", "final", at, at + 1, 300)
-      expect net_change(steady_day) == "+200.00"
+      expect net_change(december_1) == "+200.00"
       for path, contents in archived { write_file(path, contents) }
 
       files_after = all_files()
@@ -886,12 +906,12 @@ test "whichever copies are away at each run, every report means the same once th
 }
 
 test "a copy whose line endings were changed can't be named, until its own bytes are back" {
-  with_steady_day(() => {
-    printed = run_command(steady_day).stdout
+  with_december_1(() => {
+    printed = run_command(december_1).stdout
     write_file("data/BAT1.reports/000001.txt", printed.replace("\n", "\r\n"))
     publish_correction()
     expect_cannot_name(1)
-    expect net_change(steady_day) == "+200.00"
+    expect net_change(december_1) == "+200.00"
 
     write_file("data/BAT1.reports/000001.txt", printed)
     expect net_since(1) == "+200.00"
@@ -899,27 +919,27 @@ test "a copy whose line endings were changed can't be named, until its own bytes
 }
 
 test "a report whose inputs are damaged is refused, until a run saves them again" {
-  with_steady_day(() => {
-    _ = net_change(steady_day)
+  with_december_1(() => {
+    _ = net_change(december_1)
     for path in all_files().keys() {
       if path.ends_with(".part") { write_file(path, "junk") }
     }
 
     expect_cannot_name(1)
-    expect net_change(steady_day) == "0.00"
+    expect net_change(december_1) == "0.00"
     publish_correction()
     expect net_since(1) == "+200.00" and net_since(2) == "+200.00"
   })
 }
 
 test "a report can still be named after the latest inputs are lost" {
-  with_steady_day(() => {
+  with_december_1(() => {
     report_two_revisions()
     write_file("data/BAT1.inputs", "junk")
     expect net_since(1) == "+155.00"
 
     remove_file("data/BAT1.inputs")
-    expect net_change(steady_day) == "+28,955.00"
+    expect net_change(december_1) == "+28,955.00"
     expect net_since(1) == "+155.00" and net_since(4) == "0.00"
   })
 }
@@ -927,20 +947,20 @@ test "a report can still be named after the latest inputs are lost" {
 // The two reports numbered 2 have the same text, but their prices are in different intervals.
 test "whatever fails, a number that's used again means the newer report or is refused" {
   set_time_limit(120s)
-  with_steady_day(() => {
-    _ = net_change(second_day)
+  with_december_1(() => {
+    _ = net_change(december_2)
     publish_correction()
-    older = run_command(steady_day)
+    older = run_command(december_1)
     remove_file("data/BAT1.reports/000002.txt")
     remove_file("data/BAT1.snapshots/000002.snapshot")
     remove_file("data/BAT1.inputs")
     Peers.publish("2026-12-01", "final", 0, 1, 100)
     Peers.publish("2026-12-01", "final", 1, 2, 300)
 
-    _ = simulate(() => run_command(steady_day))
+    _ = simulate(() => run_command(december_1))
     power_loss()
 
-    named = run_command("{steady_day} --since 2")
+    named = run_command("{december_1} --since 2")
     if named.exit_code == 0 {
       expect read_file("data/BAT1.reports/000002.txt") == older.stdout
       expect listed_days(changes_since(2)) == []
@@ -955,27 +975,27 @@ test "whatever fails, a number that's used again means the newer report or is re
 test "whatever a stopped run leaves, the reports before and after it can be named" {
   set_time_limit(120s)
   with_unreported_change(() => {
-    _ = simulate(() => run_command(one_day))
-    _ = net_change(one_day)
+    _ = simulate(() => run_command(february_28))
+    _ = net_change(february_28)
     power_loss()
 
     latest = copies().count(file => not file.0.starts_with("."))
-    expect net_since(1, one_day) == "-90.00" and net_since(latest, one_day) == "0.00"
+    expect net_since(1, february_28) == "-90.00" and net_since(latest, february_28) == "0.00"
   })
 }
 
 // ## The detail
 
-const in_detail = "{steady_day} --detail"
+const december_1_in_detail = "{december_1} --detail"
 
 // All that follows the table of changes and a blank line.
 fn detail_in(changes: Str) -> Text { changes.split_text("\n\n")[2..].join("\n\n") }
 
 test "an interval whose price and reading have changed since a report has a row for each" {
-  with_steady_day(() => {
+  with_december_1(() => {
     report_two_revisions()
-    expect net_since(1, in_detail) == "+155.00"
-    expect detail_in(changes_since(1, in_detail)) == """
+    expect net_since(1, december_1_in_detail) == "+155.00"
+    expect detail_in(changes_since(1, december_1_in_detail)) == """
       Day         Cause  Ends                    Price               kWh out           kWh in  Discharging  Charging  Earnings
       2026-12-01  Price  00:05  100.00000 -> 300.00000             1,000.000            0.000      +200.00      0.00   +200.00
       2026-12-01  Meter  00:05               300.00000  1,000.000 -> 900.000  0.000 -> 50.000       -30.00    -15.00    -45.00
@@ -985,13 +1005,13 @@ test "an interval whose price and reading have changed since a report has a row 
 }
 
 test "the detail is added to the usual report, and kept with it" {
-  with_steady_day(() => {
-    first = run_command(steady_day).stdout
+  with_december_1(() => {
+    first = run_command(december_1).stdout
     publish_correction()
     expect net_since(1) == "+200.00"
-    usual = run_command("{steady_day} --dry-run").stdout
+    usual = run_command("{december_1} --dry-run").stdout
 
-    run = run_command(in_detail)
+    run = run_command(december_1_in_detail)
     expect changes_in(run).starts_with("+200.00\n")
     expect run.stdout == """
       {usual}
@@ -1004,12 +1024,12 @@ test "the detail is added to the usual report, and kept with it" {
 }
 
 test "what a cause's rows leave over is shown as rounding" {
-  with_steady_day(() => {
-    _ = net_change(steady_day)
+  with_december_1(() => {
+    _ = net_change(december_1)
     Peers.publish("2026-12-01", "final", 285, 288, 100.004)
     Peers.replace_first_readings("2026-12-01", 30, 1000, 0)
 
-    changes = changes_in(run_command(in_detail))
+    changes = changes_in(run_command(december_1_in_detail))
     expect changes.starts_with("-499.99\n")
     expect listed_days(changes)[1..3]
       == ["Price changes 3 +0.01 0.00 +0.01", "Meter changes 6 -500.00 0.00 -500.00"]
@@ -1032,12 +1052,12 @@ test "what a cause's rows leave over is shown as rounding" {
 }
 
 test "a price or a reading that's gone is shown as none" {
-  with_steady_day(() => {
-    _ = net_change(steady_day)
+  with_december_1(() => {
+    _ = net_change(december_1)
     Peers.withdraw("2026-12-01")
     Peers.publish_steady_day("2026-12-01", first: 1)
 
-    changes = changes_in(run_command(in_detail))
+    changes = changes_in(run_command(december_1_in_detail))
     expect changes.starts_with("-100.00\n")
     expect detail_in(changes) == """
       Day         Cause  Ends               Price            kWh out         kWh in  Discharging  Charging  Earnings
@@ -1050,54 +1070,53 @@ test "a price or a reading that's gone is shown as none" {
 
 // ## One line for no change
 
-const in_brief = "{steady_day} --brief"
+const december_1_in_brief = "{december_1} --brief"
 
-const steady_line = "No change for BAT1 from 2026-12-01 to 2026-12-01 since these days were last reported: earnings 28,800.00, 1 of 1 day final\n"
+const december_1_line = "No change for BAT1 from 2026-12-01 to 2026-12-01 since these days were last reported: earnings 28,800.00, 1 of 1 day final\n"
 
 // Moves a scene's clock back from March 1 to this day of December.
 fn start_in_december(day: Int) { move_clock(24h * (day - 91)) }
 
 test "a brief report is whole if there's new data, and then is one line, which is kept" {
-  with_steady_day(() => {
-    for date in ["2026-12-02", "2026-12-03"] { Peers.publish_steady_day(date) }
-    all_three = "--meter BAT1 --from 2026-12-01 --to 2026-12-03"
-    whole = run_command("{all_three} --dry-run")
+  with_december_1_to_3(() => {
+    whole = run_command("{december_1_to_3} --dry-run")
     expect changes_in(whole).starts_with("+86,400.00\n")
-    expect run_command("{all_three} --brief") == whole
+    expect run_command("{december_1_to_3} --brief") == whole
 
     line = "No change for BAT1 from 2026-12-01 to 2026-12-03 since these days were last reported: earnings 86,400.00, 3 of 3 days final\n"
-    expect run_command("{all_three} --brief{each("", " --detail")}")
+    expect run_command("{december_1_to_3} --brief{each("", " --detail")}")
       == CommandResult { stdout: line }
     expect copies() == [("000001.txt", whole.stdout), ("000002.txt", line)]
   })
 }
 
 test "a one-line report saves its inputs, and can be named" {
-  with_steady_day(() => {
+  with_december_1(() => {
     start_in_december(5)
-    _ = net_change(steady_day)
+    _ = net_change(december_1)
     wait(24h)
-    expect run_command(in_brief) == CommandResult { stdout: steady_line }
+    expect run_command(december_1_in_brief) == CommandResult { stdout: december_1_line }
 
     publish_correction()
     changes = changes_since(2)
     expect changes.starts_with("+200.00\n") and changes.contains("Report of 2026-12-06")
 
-    whole = run_command("{steady_day} --dry-run")
+    whole = run_command("{december_1} --dry-run")
     expect changes_in(whole) == changes
-    expect run_command(in_brief) == whole
+    expect run_command(december_1_in_brief) == whole
   })
 }
 
 test "the line names the report that it's compared with, and has no detail" {
-  with_steady_day(() => {
-    _ = net_change(steady_day)
+  with_december_1(() => {
+    _ = net_change(december_1)
     publish_correction()
-    _ = net_change(steady_day)
+    _ = net_change(december_1)
 
     files_before = all_files()
-    expect run_command("{in_brief} --since 1 --detail") == run_command("{in_detail} --since 1")
-    expect run_command("{in_brief} --since 2 --detail") == CommandResult {
+    expect run_command("{december_1_in_brief} --since 1 --detail")
+      == run_command("{december_1_in_detail} --since 1")
+    expect run_command("{december_1_in_brief} --since 2 --detail") == CommandResult {
       stdout: "No change for BAT1 from 2026-12-01 to 2026-12-01 since report 000002: earnings 29,000.00, 1 of 1 day final\n",
     }
 
@@ -1107,17 +1126,17 @@ test "the line names the report that it's compared with, and has no detail" {
 
 test "a cent either way gives the whole report" {
   (price, headline): (fake_servers.Price, Str) = each((100.01, "+0.01\n"), (99.99, "-0.01\n"))
-  with_steady_day(() => {
-    _ = net_change(steady_day)
+  with_december_1(() => {
+    _ = net_change(december_1)
     Peers.publish("2026-12-01", "final", 0, 1, price)
-    run = run_command("{in_brief} --dry-run")
+    run = run_command("{december_1_in_brief} --dry-run")
     expect changes_in(run).starts_with(headline)
-    expect run == run_command("{steady_day} --dry-run")
+    expect run == run_command("{december_1} --dry-run")
   })
 }
 
 test "the line ends at today if there's no --to, and a dry run doesn't keep it" {
-  with_steady_day(() => {
+  with_december_1(() => {
     start_in_december(3)
     Peers.publish_steady_day("2026-12-02")
     Peers.publish("2026-12-02", "provisional", 0, 288, -150)
@@ -1134,74 +1153,72 @@ test "the line ends at today if there's no --to, and a dry run doesn't keep it" 
 }
 
 test "a server that fails is never reported as no change" {
-  with_steady_day(() => {
-    _ = net_change(steady_day)
+  with_december_1(() => {
+    _ = net_change(december_1)
     files_before = all_files()
     set_peer("market", :status(404))
-    expect_failure(in_brief, 1, "404")
+    expect_failure(december_1_in_brief, 1, "404")
     expect all_files() == files_before
   })
 }
 
 test "a new day with no data isn't a change" {
   with_servers(() => {
-    expect run_command(in_brief) == CommandResult {
+    expect run_command(december_1_in_brief) == CommandResult {
       stdout: "No change for BAT1 from 2026-12-01 to 2026-12-01 since these days were last reported: earnings 0.00, 0 of 1 day final\n",
     }
   })
 }
 
 test "corrections that cancel out are shown by a brief dry run, and by a brief --since" {
-  with_steady_day(() => {
-    for date in ["2026-12-02", "2026-12-03"] { Peers.publish_steady_day(date) }
-    all_three = "--meter BAT1 --from 2026-12-01 --to 2026-12-03"
-    _ = net_change(all_three)
+  with_december_1_to_3(() => {
+    _ = net_change(december_1_to_3)
     publish_zero_sum(:across_days)
 
     files_before = all_files()
-    dry_run = run_command("{all_three} --brief --dry-run")
-    expect dry_run == run_command("{all_three} --dry-run")
+    dry_run = run_command("{december_1_to_3} --brief --dry-run")
+    expect dry_run == run_command("{december_1_to_3} --dry-run")
     expect changes_in(dry_run).starts_with("0.00\n")
     expect listed_days(changes_in(dry_run)).filter(row => row.starts_with("Price"))
       == ["Price changes 1 +200.00 0.00 +200.00", "Price changes 1 -200.00 0.00 -200.00"]
 
-    named = run_command("{all_three} --brief --since 1 --detail")
-    expect named == run_command("{all_three} --since 1 --detail")
+    named = run_command("{december_1_to_3} --brief --since 1 --detail")
+    expect named == run_command("{december_1_to_3} --since 1 --detail")
     expect named.stdout.count("  Price  00:05  ") == 2
     expect all_files() == files_before
 
-    _ = net_change(all_three)
-    expect run_command("{all_three} --brief --since 2") == CommandResult {
+    _ = net_change(december_1_to_3)
+    expect run_command("{december_1_to_3} --brief --since 2") == CommandResult {
       stdout: "No change for BAT1 from 2026-12-01 to 2026-12-03 since report 000002: earnings 86,400.00, 3 of 3 days final\n",
     }
   })
 }
 
 test "a day that became final is a change to a brief run, but a correction that was undone isn't" {
-  with_steady_day(() => {
+  with_december_1(() => {
     Peers.publish("2026-12-01", "provisional", 0, 288, 100)
-    _ = net_change(steady_day)
+    _ = net_change(december_1)
     Peers.publish("2026-12-01", "final", 0, 288, 100)
     for read_only in ["--dry-run", "--since 1"] {
-      run = run_command("{in_brief} {read_only}")
-      expect run == run_command("{steady_day} {read_only}") and run.stdout.contains(": 0.00\n")
+      run = run_command("{december_1_in_brief} {read_only}")
+      expect run == run_command("{december_1} {read_only}") and run.stdout.contains(": 0.00\n")
     }
 
-    _ = net_change(steady_day)
+    _ = net_change(december_1)
     publish_correction()
-    _ = net_change(steady_day)
+    _ = net_change(december_1)
     Peers.publish("2026-12-01", "final", 0, 1, 100)
-    expect run_command("{in_brief} --since 2") == CommandResult {
+    expect run_command("{december_1_in_brief} --since 2") == CommandResult {
       stdout: "No change for BAT1 from 2026-12-01 to 2026-12-01 since report 000002: earnings 28,800.00, 1 of 1 day final\n",
     }
   })
 }
 
 test "a reading that's substituted with the same energy gives the whole report" {
-  with_steady_day(() => {
-    _ = net_change(steady_day)
+  with_december_1(() => {
+    _ = net_change(december_1)
     Peers.replace_first_readings("2026-12-01", 5, 1000, 0, quality: "substituted")
-    run = run_command(in_brief)
+    run = run_command(december_1_in_brief)
     expect changes_in(run).starts_with("0.00\n")
     expect first_day_in(run)
       == "2026-12-01 288.000 0.000 28,800.00 0.00 28,800.00 not final: 1 reading estimated"
@@ -1228,10 +1245,9 @@ fn publish_zero_sum(revision: ZeroSum) {
 
 test "a revision that comes to 0.00 is printed whole by every kind of run, and kept whole" {
   revision = each(ZeroSum.all)
-  with_steady_day(() => {
-    for date in ["2026-12-02", "2026-12-03"] { Peers.publish_steady_day(date) }
+  with_december_1_to_3(() => {
     Peers.publish("2026-12-03", "provisional", 0, 1, 100)
-    _ = net_change("--meter BAT1 --from 2026-12-01 --to 2026-12-03")
+    _ = net_change(december_1_to_3)
     publish_zero_sum(revision)
 
     four_days = "--meter BAT1 --from 2026-12-01 --to 2026-12-04 --detail"
@@ -1257,8 +1273,8 @@ test "a series of reports saves the same inputs with --brief as without it" (rou
       world.advance(round)
       Peers.replace_with(world.servers())
 
-      whole = run_command("{three_days} --data usual")
-      brief = run_command("{three_days} --brief")
+      whole = run_command("{from_february_27} --data usual")
+      brief = run_command("{from_february_27} --brief")
       expect read_file_bytes("data/BAT1.inputs") == read_file_bytes("usual/BAT1.inputs")
       if listed_days(changes_in(whole)).is_empty() {
         expect brief.stdout.starts_with("No change ") and brief.stdout.count("\n") == 1
@@ -1271,8 +1287,8 @@ test "a series of reports saves the same inputs with --brief as without it" (rou
 
 test "of several brief runs at once, one has the change and the others have the line" {
   with_unreported_change(() => {
-    whole = run_command("{one_day} --dry-run")
-    runs = tasks.map_index(3, _ => run_command("{one_day} --brief"))
+    whole = run_command("{february_28} --dry-run")
+    runs = tasks.map_index(3, _ => run_command("{february_28} --brief"))
     expect runs.count(run => run == whole) == 1
     expect copies().map(file => file.1.starts_with("No change ")) == [false, false, true, true]
   })
@@ -1282,9 +1298,9 @@ test "of several brief runs at once, one has the change and the others have the 
 
 fn all_files() -> Map<Text, List<u8>> { main_host().edit_disk(disk => copy disk.files) }
 
-fn expect_steady_day_refused(reason: Str) {
+fn expect_december_1_refused(reason: Str) {
   files_before = all_files()
-  run = run_command(steady_day)
+  run = run_command(december_1)
   expect run.exit_code == 1 and run.stdout == ""
   expect run.stderr.contains("for 2026-12-01") and run.stderr.contains(reason)
   expect all_files() == files_before
@@ -1301,14 +1317,14 @@ test "a reply that says it's incomplete is refused, and isn't booked as a loss" 
     ("meter", Wrapping { status: 206 }, "206"),
     ("market", Wrapping { fields: [`"error":{"code":7}`], max_items: 0 }, `{"code":7}`),
   )
-  with_steady_day(() => {
-    expect net_change(steady_day) == "+28,800.00"
+  with_december_1(() => {
+    expect net_change(december_1) == "+28,800.00"
     Peers.wrap_replies(peer, wrapping)
-    expect_steady_day_refused(reason)
+    expect_december_1_refused(reason)
 
     whole = Wrapping { fields: [`"error":null`, `"next":null`, `"source":"x"`] }
     for server in ["market", "meter"] { Peers.wrap_replies(server, whole) }
-    expect net_change(steady_day) == "0.00"
+    expect net_change(december_1) == "0.00"
   })
 }
 
@@ -1316,7 +1332,7 @@ test "a price with six decimals is refused, even if a later edition replaces it"
   with_servers(() => {
     Peers.publish("2026-12-01", "provisional", 0, 1, 100.000001)
     Peers.publish_steady_day("2026-12-01")
-    expect_steady_day_refused("can't get the prices")
+    expect_december_1_refused("can't get the prices")
   })
 }
 
@@ -1347,12 +1363,12 @@ test "a reply is used just if it's a 200 with no error and no next page" (
   }
 
   with_unreported_change(() => {
-    (whole, files_before) = (run_command("{one_day} --dry-run"), all_files())
+    (whole, files_before) = (run_command("{february_28} --dry-run"), all_files())
     Peers.wrap_replies(if is_from_market { "market" } else { "meter" }, wrapping)
     if wrapping.status == 200 and (problem else :null) is :null and (next else :null) is :null {
-      expect run_command(one_day) == whole
+      expect run_command(february_28) == whole
     } else {
-      expect_failure(one_day, 1, "for 2027-02-28")
+      expect_failure(february_28, 1, "for 2027-02-28")
       expect all_files() == files_before
     }
   })
@@ -1470,7 +1486,7 @@ test "a refused request is sent again, and never sooner than Retry-After says" (
   with_servers(() => {
     publish_first_data()
     Peers.answer_first(peer, asked.map(seconds => refusal(seconds)))
-    expect net_change(one_day) == "+36.00"
+    expect net_change(february_28) == "+36.00"
 
     times = Peers.times_asked(peer)
     expect times.size == asked.size + 1
@@ -1503,7 +1519,7 @@ test "a limit by the second never makes a run wait for a quiet minute" {
 }
 
 test "a refused request isn't starved by later ones that would use up each minute's allowance" {
-  with_steady_day(() => {
+  with_december_1(() => {
     Peers.set_limit(Limit { requests: each(4, 10), period: 1m })
     expect net_change("--meter BAT1 --from 2026-12-01") == "+28,800.00"
   })
@@ -1524,30 +1540,30 @@ test "servers that never refuse are asked for four days at a time, with no pause
 
 test "a Retry-After beyond two minutes fails the run at once" {
   asked = each("121", "300", "99999999999999999999", "Mon, 01 Mar 2027 10:00:00 GMT")
-  with_steady_day(() => {
+  with_december_1(() => {
     Peers.answer_first("market", [FakeResponse { status: 429, headers: [("retry-after", asked)] }])
     started = Clock.monotonic()
-    expect_steady_day_refused("429")
+    expect_december_1_refused("429")
     expect Peers.times_asked("market").size == 1 and Clock.monotonic() - started < 1s
   })
 }
 
 test "the two minutes are for all of a request's waits together" {
-  with_steady_day(() => {
+  with_december_1(() => {
     Peers.answer_first("meter", [refusal(70), refusal(70)])
-    expect_steady_day_refused("429")
+    expect_december_1_refused("429")
     expect Peers.times_asked("meter").size == 2
 
     Peers.answer_first("meter", [refusal(120)])
-    expect net_change(steady_day) == "+28,800.00"
+    expect net_change(december_1) == "+28,800.00"
   })
 }
 
 test "a request that's always refused is tried for two minutes, and 150 times at most" {
   cycle: List<u16> = each([429], [429, 503], [429, 503, 503, 503])
-  with_steady_day(() => {
+  with_december_1(() => {
     Peers.fail_first("market", List.filled_by(200, at => cycle[at % cycle.size]))
-    expect_steady_day_refused("429")
+    expect_december_1_refused("429")
     expect Peers.times_asked("market").size <= 150 and 2m <= time_spent_asking("market") < 122s
   })
 }
@@ -1557,7 +1573,7 @@ test "a request that fails ends the run at once, even while others are waiting" 
     set_peer("market", :status(429))
     set_peer_behavior("meter", Behavior { response: :status(404), delay: 5s })
     started = Clock.monotonic()
-    expect_failure(three_days, 1, "404")
+    expect_failure(from_february_27, 1, "404")
     expect Clock.monotonic() - started < 6s
   })
 }
@@ -1602,13 +1618,13 @@ test "a server that takes up to five seconds over each request in turn is asked 
 
 test "a request that times out or loses its connection gets four attempts" {
   unanswered = each(FakeResponse { delay_ms: 3_600_000 }, FakeResponse { status: 0 })
-  with_steady_day(() => {
+  with_december_1(() => {
     Peers.answer_first("meter", List.filled(9, unanswered))
-    expect_steady_day_refused("response")
+    expect_december_1_refused("response")
     expect Peers.times_asked("meter").size == 4
 
     Peers.answer_first("meter", List.filled(3, unanswered))
-    expect net_change(steady_day) == "+28,800.00"
+    expect net_change(december_1) == "+28,800.00"
   })
 }
 
@@ -1623,22 +1639,22 @@ test "no new request is sent while one that timed out is being tried again" {
 }
 
 test "a server that's unavailable may ask for 48 seconds in all" {
-  with_steady_day(() => {
+  with_december_1(() => {
     Peers.answer_first("meter", [24, 25].map(s => FakeResponse { ..refusal(s), status: 503 }))
-    expect_steady_day_refused("503")
+    expect_december_1_refused("503")
     expect Peers.times_asked("meter").size == 2
 
     Peers.answer_first("meter", [24, 23].map(s => FakeResponse { ..refusal(s), status: 503 }))
-    expect net_change(steady_day) == "+28,800.00"
+    expect net_change(december_1) == "+28,800.00"
   })
 }
 
 test "a server that never answers fails the run within five minutes" {
-  with_steady_day(() => {
-    _ = net_change(steady_day)
+  with_december_1(() => {
+    _ = net_change(december_1)
     set_peer("meter", :stall)
     started = Clock.monotonic()
-    expect_steady_day_refused("no response arrived in time")
+    expect_december_1_refused("no response arrived in time")
     expect Clock.monotonic() - started < 5m
   })
 }
