@@ -280,7 +280,6 @@ test "a damaged file is reported, and isn't replaced" {
     _ = net_change(from_february_27)
     write_file("data/BAT1.inputs", "junk")
     expect_failure(from_february_27, 4, "is damaged")
-    expect read_file_bytes("data/BAT1.inputs") == "junk".bytes
   })
 }
 
@@ -296,10 +295,24 @@ test "a file that can't be read is an error, and never a first report" {
   })
 }
 
-fn expect_failure(arguments: Str, exit_code: u8, message: Str) {
+// Runs the command, which mustn't change any file.
+fn run_read_only(arguments: Str) -> CommandResult {
+  files_before = all_files()
   run = run_command(arguments)
+  expect all_files() == files_before
+  run
+}
+
+// The run has to print no report and change no file. If there's a `day`, it has to name that.
+fn expect_failure(arguments: Str, exit_code: u8, message: Str, day: Str? = none) {
+  requests_before = request_count()
+  run = run_read_only(arguments)
   expect run.stderr.contains(message)
   expect run.exit_code == exit_code and run.stdout == ""
+  if day is some(date) { expect run.stderr.contains("for {date}") }
+
+  // Unless a server is at fault, the run has to stop before it asks one.
+  expect exit_code == 1 or request_count() == requests_before
 }
 
 test "a wrong option or setting exits with 2" {
@@ -373,7 +386,7 @@ test "a 408 or a 500 gets four attempts too" {
   status: u16 = each(408, 500)
   with_december_1(() => {
     Peers.fail_first("meter", [status; 9])
-    expect_december_1_refused("{status}")
+    expect_failure(december_1, 1, "{status}", day: "2026-12-01")
     expect Peers.times_asked("meter").size == 4
 
     Peers.fail_first("meter", [500, 408, 503])
@@ -385,7 +398,7 @@ test "a 429 neither uses up another failure's attempts nor lends it two minutes"
   (status, attempts) = each((u16(404), 1), (501, 1), (503, 4))
   with_december_1(() => {
     Peers.fail_first("meter", List.filled(5, u16(429)) + List.filled(9, status))
-    expect_december_1_refused("{status}")
+    expect_failure(december_1, 1, "{status}", day: "2026-12-01")
     expect Peers.times_asked("meter").size == 5 + attempts
   })
 }
@@ -464,11 +477,9 @@ test "a change that couldn't be printed is kept for the next report" {
 
 test "a server that fails for one day leaves every day's saved inputs alone" {
   with_unreported_change(() => {
-    saved_before = read_file_bytes("data/BAT1.inputs")
     failing = Behavior { path: "/regions/SA1/prices/2027-03-01", response: :status(500) }
     set_peer_behavior("market", failing)
     expect_failure(from_february_27, 1, "can't get the prices for 2027-03-01")
-    expect read_file_bytes("data/BAT1.inputs") == saved_before
   })
 }
 
@@ -677,10 +688,8 @@ test "the inputs aren't replaced unless the report's snapshot is saved" {
 
 // What `--since` prints from its headline's amount on. It mustn't change any file.
 fn changes_since(number: Int, arguments: Str = december_1) -> Text {
-  files_before = all_files()
-  run = run_command("{arguments} --since {number}")
+  run = run_read_only("{arguments} --since {number}")
   expect run.stderr == "" and run.exit_code == 0
-  expect all_files() == files_before
   run.stdout.cut_text("\nChange since report {number.zero_pad(6)}: ").1
     else panic("the headline names the report")
 }
@@ -693,14 +702,8 @@ fn request_count() -> Int {
   Peers.times_asked("market").size + Peers.times_asked("meter").size
 }
 
-fn expect_early_failure(arguments: Str, exit_code: u8, message: Str) {
-  before = (all_files(), request_count())
-  expect_failure(arguments, exit_code, message)
-  expect (all_files(), request_count()) == before
-}
-
 fn expect_cannot_name(number: Int, arguments: Str = december_1) {
-  expect_early_failure("{arguments} --since {number}", 4, "report {number.zero_pad(6)}")
+  expect_failure("{arguments} --since {number}", 4, "report {number.zero_pad(6)}")
 }
 
 // Three reports: of December 1, of its correction, and of a new reading for the same interval.
@@ -717,13 +720,10 @@ test "any kept report can be named, with or without its zeros or a dry run" {
     report_two_revisions()
     expect [1, 2, 3].map(number => net_since(number)) == ["+155.00", "-45.00", "0.00"]
 
-    files_before = all_files()
-    plain = run_command("{december_1} --since 2")
+    plain = run_read_only("{december_1} --since 2")
     for other in ["000002", "000002 --dry-run", "0000000000000000000000002"] {
-      expect run_command("{december_1} --since {other}") == plain
+      expect run_read_only("{december_1} --since {other}") == plain
     }
-
-    expect all_files() == files_before
   })
 }
 
@@ -802,11 +802,11 @@ test "--since takes a whole number above zero, however large" {
     for wrong in [
       "0", "000000", "last", "-1", "+1", "1.0", "1e0", "1_0", "' 1'", "''", "000001.txt",
     ] {
-      expect_early_failure("{december_1} --since {wrong}", 2, "--since")
+      expect_failure("{december_1} --since {wrong}", 2, "--since")
     }
 
     expect_cannot_name(Int.max_value())
-    expect_early_failure("{december_1} --since {"9".repeat(30)}", 4, "9".repeat(30))
+    expect_failure("{december_1} --since {"9".repeat(30)}", 4, "9".repeat(30))
   })
 }
 
@@ -1113,14 +1113,11 @@ test "the line names the report that it's compared with, and has no detail" {
     publish_correction()
     _ = net_change(december_1)
 
-    files_before = all_files()
-    expect run_command("{december_1_in_brief} --since 1 --detail")
-      == run_command("{december_1_in_detail} --since 1")
-    expect run_command("{december_1_in_brief} --since 2 --detail") == CommandResult {
+    expect run_read_only("{december_1_in_brief} --since 1 --detail")
+      == run_read_only("{december_1_in_detail} --since 1")
+    expect run_read_only("{december_1_in_brief} --since 2 --detail") == CommandResult {
       stdout: "No change for BAT1 from 2026-12-01 to 2026-12-01 since report 000002: earnings 29,000.00, 1 of 1 day final\n",
     }
-
-    expect all_files() == files_before
   })
 }
 
@@ -1143,22 +1140,17 @@ test "the line ends at today if there's no --to, and a dry run doesn't keep it" 
     until_today = "--meter BAT1 --from 2026-12-01"
     _ = net_change(until_today)
 
-    files_before = all_files()
-    expect run_command("{until_today} --brief --dry-run") == CommandResult {
+    expect run_read_only("{until_today} --brief --dry-run") == CommandResult {
       stdout: "No change for BAT1 from 2026-12-01 to 2026-12-03 since these days were last reported: earnings -14,400.00, 1 of 3 days final\n",
     }
-
-    expect all_files() == files_before
   })
 }
 
 test "a server that fails is never reported as no change" {
   with_december_1(() => {
     _ = net_change(december_1)
-    files_before = all_files()
     set_peer("market", :status(404))
     expect_failure(december_1_in_brief, 1, "404")
-    expect all_files() == files_before
   })
 }
 
@@ -1175,17 +1167,15 @@ test "corrections that cancel out are shown by a brief dry run, and by a brief -
     _ = net_change(december_1_to_3)
     publish_zero_sum(:across_days)
 
-    files_before = all_files()
-    dry_run = run_command("{december_1_to_3} --brief --dry-run")
-    expect dry_run == run_command("{december_1_to_3} --dry-run")
+    dry_run = run_read_only("{december_1_to_3} --brief --dry-run")
+    expect dry_run == run_read_only("{december_1_to_3} --dry-run")
     expect changes_in(dry_run).starts_with("0.00\n")
     expect listed_days(changes_in(dry_run)).filter(row => row.starts_with("Price"))
       == ["Price changes 1 +200.00 0.00 +200.00", "Price changes 1 -200.00 0.00 -200.00"]
 
-    named = run_command("{december_1_to_3} --brief --since 1 --detail")
-    expect named == run_command("{december_1_to_3} --since 1 --detail")
+    named = run_read_only("{december_1_to_3} --brief --since 1 --detail")
+    expect named == run_read_only("{december_1_to_3} --since 1 --detail")
     expect named.stdout.count("  Price  00:05  ") == 2
-    expect all_files() == files_before
 
     _ = net_change(december_1_to_3)
     expect run_command("{december_1_to_3} --brief --since 2") == CommandResult {
@@ -1298,14 +1288,6 @@ test "of several brief runs at once, one has the change and the others have the 
 
 fn all_files() -> Map<Text, List<u8>> { main_host().edit_disk(disk => copy disk.files) }
 
-fn expect_december_1_refused(reason: Str) {
-  files_before = all_files()
-  run = run_command(december_1)
-  expect run.exit_code == 1 and run.stdout == ""
-  expect run.stderr.contains("for 2026-12-01") and run.stderr.contains(reason)
-  expect all_files() == files_before
-}
-
 test "a reply that says it's incomplete is refused, and isn't booked as a loss" {
   (peer, wrapping, reason) = each(
     (
@@ -1320,7 +1302,7 @@ test "a reply that says it's incomplete is refused, and isn't booked as a loss" 
   with_december_1(() => {
     expect net_change(december_1) == "+28,800.00"
     Peers.wrap_replies(peer, wrapping)
-    expect_december_1_refused(reason)
+    expect_failure(december_1, 1, reason, day: "2026-12-01")
 
     whole = Wrapping { fields: [`"error":null`, `"next":null`, `"source":"x"`] }
     for server in ["market", "meter"] { Peers.wrap_replies(server, whole) }
@@ -1332,7 +1314,7 @@ test "a price with six decimals is refused, even if a later edition replaces it"
   with_servers(() => {
     Peers.publish("2026-12-01", "provisional", 0, 1, 100.000001)
     Peers.publish_steady_day("2026-12-01")
-    expect_december_1_refused("can't get the prices")
+    expect_failure(december_1, 1, "can't get the prices", day: "2026-12-01")
   })
 }
 
@@ -1363,13 +1345,12 @@ test "a reply is used just if it's a 200 with no error and no next page" (
   }
 
   with_unreported_change(() => {
-    (whole, files_before) = (run_command("{february_28} --dry-run"), all_files())
+    whole = run_command("{february_28} --dry-run")
     Peers.wrap_replies(if is_from_market { "market" } else { "meter" }, wrapping)
     if wrapping.status == 200 and (problem else :null) is :null and (next else :null) is :null {
       expect run_command(february_28) == whole
     } else {
       expect_failure(february_28, 1, "for 2027-02-28")
-      expect all_files() == files_before
     }
   })
 }
@@ -1543,7 +1524,7 @@ test "a Retry-After beyond two minutes fails the run at once" {
   with_december_1(() => {
     Peers.answer_first("market", [FakeResponse { status: 429, headers: [("retry-after", asked)] }])
     started = Clock.monotonic()
-    expect_december_1_refused("429")
+    expect_failure(december_1, 1, "429", day: "2026-12-01")
     expect Peers.times_asked("market").size == 1 and Clock.monotonic() - started < 1s
   })
 }
@@ -1551,7 +1532,7 @@ test "a Retry-After beyond two minutes fails the run at once" {
 test "the two minutes are for all of a request's waits together" {
   with_december_1(() => {
     Peers.answer_first("meter", [refusal(70), refusal(70)])
-    expect_december_1_refused("429")
+    expect_failure(december_1, 1, "429", day: "2026-12-01")
     expect Peers.times_asked("meter").size == 2
 
     Peers.answer_first("meter", [refusal(120)])
@@ -1563,7 +1544,7 @@ test "a request that's always refused is tried for two minutes, and 150 times at
   cycle: List<u16> = each([429], [429, 503], [429, 503, 503, 503])
   with_december_1(() => {
     Peers.fail_first("market", List.filled_by(200, at => cycle[at % cycle.size]))
-    expect_december_1_refused("429")
+    expect_failure(december_1, 1, "429", day: "2026-12-01")
     expect Peers.times_asked("market").size <= 150 and 2m <= time_spent_asking("market") < 122s
   })
 }
@@ -1620,7 +1601,7 @@ test "a request that times out or loses its connection gets four attempts" {
   unanswered = each(FakeResponse { delay_ms: 3_600_000 }, FakeResponse { status: 0 })
   with_december_1(() => {
     Peers.answer_first("meter", List.filled(9, unanswered))
-    expect_december_1_refused("response")
+    expect_failure(december_1, 1, "response", day: "2026-12-01")
     expect Peers.times_asked("meter").size == 4
 
     Peers.answer_first("meter", List.filled(3, unanswered))
@@ -1641,7 +1622,7 @@ test "no new request is sent while one that timed out is being tried again" {
 test "a server that's unavailable may ask for 48 seconds in all" {
   with_december_1(() => {
     Peers.answer_first("meter", [24, 25].map(s => FakeResponse { ..refusal(s), status: 503 }))
-    expect_december_1_refused("503")
+    expect_failure(december_1, 1, "503", day: "2026-12-01")
     expect Peers.times_asked("meter").size == 2
 
     Peers.answer_first("meter", [24, 23].map(s => FakeResponse { ..refusal(s), status: 503 }))
@@ -1654,7 +1635,7 @@ test "a server that never answers fails the run within five minutes" {
     _ = net_change(december_1)
     set_peer("meter", :stall)
     started = Clock.monotonic()
-    expect_december_1_refused("no response arrived in time")
+    expect_failure(december_1, 1, "no response arrived in time", day: "2026-12-01")
     expect Clock.monotonic() - started < 5m
   })
 }
