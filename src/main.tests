@@ -1,42 +1,28 @@
 // These tests run the real main against fake servers. Each begins on 2027-03-01 at 09:00 UTC.
+import io
 import tasks
+import time { Date }
 import server/scenarios {
-  FakeResponse, check_all_or_nothing, check_concurrent, power_loss, read_file, remove_file,
-  start_command, Behavior, CommandResult, Peers, main_host, peer_address, read_file_bytes,
-  move_clock, run_command, set_peer, set_peer_behavior, wait, write_file,
+  Behavior, CommandResult, FakeResponse, Peers, check_all_or_nothing, check_concurrent, main_host,
+  move_clock, power_loss, read_file, read_file_bytes, remove_file, run_command, set_peer,
+  set_peer_behavior, start_command, wait, write_file,
 }
-import ./closing_server { Closing }
-import ./fake_servers { Limit, Refusals, Wrapping, refusal }
-import ./model { Model, Round }
+import ./end_to_end/closing_server { Closing }
+import ./end_to_end/fake_servers { Limit, Refusals, Wrapping, refusal }
+import ./end_to_end/model { Model, Rounds }
+import ./end_to_end/runs {
+  all_files, changes_in, changes_since, copies, copy_names, detail_in, expect_cannot_name,
+  expect_failure, first_day_in, listed_days, net_change, net_since, report_two_revisions,
+  request_count, run_read_only, time_spent_asking, unpadded,
+}
+import ./end_to_end/scenes {
+  december_1, december_1_in_brief, december_1_in_detail, december_1_to_3, december_2, february_27,
+  february_28, from_february_27, publish_correction, publish_first_data, publish_revisions,
+  server_settings, with_december_1, with_december_1_to_3, with_servers, with_unreported_change,
+}
 
 with scenarios
 with Peers = fake_servers.Servers.new()
-
-fn server_settings() -> List<Text> {
-  [
-    "MARKET_URL={peer_address("market")}",
-    "METER_URL={peer_address("meter")}",
-    "METER_TOKEN=placeholder",
-  ]
-}
-
-fn with_servers(scene: fn()) {
-  scenarios.run(main, autostart: false, settings: server_settings(), scene)
-}
-
-// The battery charges through the first half of the day, and discharges through the second.
-fn one_cycle() -> List<(Int, Int)> { List.filled(24, (0, 1200)) + List.filled(24, (1000, 0)) }
-
-// February 27 is settled, February 28 is only begun, and there's nothing yet for March 1.
-fn publish_first_data() {
-  Peers.publish("2027-02-27", "final", 0, 144, -20)
-  Peers.publish("2027-02-27", "final", 144, 288, 250)
-  Peers.set_readings("2027-02-27", "actual", one_cycle())
-  Peers.publish("2027-02-28", "provisional", 0, 12, 90)
-  Peers.set_readings("2027-02-28", "estimated", [(600, 200)])
-}
-
-const from_february_27 = "--meter BAT1 --from 2027-02-27"
 
 test "it prints each day's earnings, and why a day isn't final" {
   with_servers(() => {
@@ -67,9 +53,6 @@ test "it prints each day's earnings, and why a day isn't final" {
   })
 }
 
-// The first row of a report's table of earnings, without its padding.
-fn first_day_in(run: CommandResult) -> Text { unpadded(run.stdout.lines()[3]) }
-
 test "a half-hour reading is shared equally across a price spike, and its day is final" {
   with_december_1(() => {
     Peers.replace_first_readings("2026-12-01", 30, 6000, 600)
@@ -78,23 +61,6 @@ test "a half-hour reading is shared equally across a price spike, and its day is
       == "2026-12-01 288.000 0.600 38,700.00 -1,050.00 37,650.00 final"
   })
 }
-
-// February 27 gets a correction and new readings, and February 28 gets a second reading.
-fn publish_revisions() {
-  Peers.publish("2027-02-27", "final", 282, 288, 300)
-  var half_hours = one_cycle()
-  half_hours[47] = (900, 100)
-  Peers.set_readings("2027-02-27", "actual", half_hours)
-  Peers.set_readings("2027-02-28", "actual", [(600, 200), (0, 1000)])
-}
-
-fn changes_in(run: CommandResult) -> Text {
-  expect run.exit_code == 0 and run.stderr == ""
-  run.stdout.cut_text("last reported: ").1 else panic("every report has its changes")
-}
-
-// The net change that a report gives.
-fn net_change(arguments: Str) -> Text { changes_in(run_command(arguments)).lines()[0] }
 
 test "a report weeks later explains each change, and the next has none" {
   with_servers(() => {
@@ -134,10 +100,6 @@ test "a day that a report leaves out keeps its changes for a later one" {
     expect net_change(from_february_27) == "-10.00"
   })
 }
-
-const february_27 = "--meter BAT1 --from 2027-02-27 --to 2027-02-27"
-
-fn unpadded(line: Str) -> Text { line.words().list().join(" ") }
 
 // The rows that a report has for February 27 in its table of changes, without their padding.
 fn february_27_changes() -> List<Text> { listed_days(changes_in(run_command(february_27))) }
@@ -254,8 +216,6 @@ test "a dry run, another meter and another folder leave the saved inputs alone" 
   })
 }
 
-type Rounds = List<Round> where 4 <= it.size <= 8
-
 test "a series of reports, over any ranges and with dry runs, agrees with a plain model" (
   rounds: Rounds,
 ) {
@@ -293,26 +253,6 @@ test "a file that can't be read is an error, and never a first report" {
       "can't read the saved inputs",
     )
   })
-}
-
-// Runs the command, which mustn't change any file.
-fn run_read_only(arguments: Str) -> CommandResult {
-  files_before = all_files()
-  run = run_command(arguments)
-  expect all_files() == files_before
-  run
-}
-
-// The run has to print no report and change no file. If there's a `day`, it has to name that.
-fn expect_failure(arguments: Str, exit_code: u8, message: Str, day: Str? = none) {
-  requests_before = request_count()
-  run = run_read_only(arguments)
-  expect run.stderr.contains(message)
-  expect run.exit_code == exit_code and run.stdout == ""
-  if day is some(date) { expect run.stderr.contains("for {date}") }
-
-  // Unless a server is at fault, the run has to stop before it asks one.
-  expect exit_code == 1 or request_count() == requests_before
 }
 
 test "a wrong option or setting exits with 2" {
@@ -453,18 +393,6 @@ test "a wrong meter or token is an error" {
 
 // ## Failures, and runs at the same time
 
-const february_28 = "--meter BAT1 --from 2027-02-28 --to 2027-02-28"
-
-// Runs a scene in which February 28 has been reported, and has lost $90 since.
-fn with_unreported_change(scene: fn()) {
-  with_servers(() => {
-    publish_first_data()
-    _ = net_change(february_28)
-    publish_revisions()
-    scene()
-  })
-}
-
 test "a change that couldn't be printed is kept for the next report" {
   with_unreported_change(() => {
     process = start_command(february_28)
@@ -555,34 +483,6 @@ test "of several runs at once, just one reports the change" {
 }
 
 // ## Copies of reports
-
-const december_1 = "--meter BAT1 --from 2026-12-01 --to 2026-12-01"
-
-fn with_december_1(scene: fn()) {
-  with_servers(() => {
-    Peers.publish_steady_day("2026-12-01")
-    scene()
-  })
-}
-
-const december_1_to_3 = "--meter BAT1 --from 2026-12-01 --to 2026-12-03"
-
-fn with_december_1_to_3(scene: fn()) {
-  with_december_1(() => {
-    for date in ["2026-12-02", "2026-12-03"] { Peers.publish_steady_day(date) }
-    scene()
-  })
-}
-
-// It adds $200 to December 1.
-fn publish_correction() { Peers.publish("2026-12-01", "final", 0, 1, 300) }
-
-// The name and text of each file among a meter's copies.
-fn copies(meter_id: Str = "BAT1") -> List<(Text, Text)> {
-  folder = "data/{meter_id}.reports/"
-  paths = main_host().edit_disk(disk => disk.files.keys()).filter(path => path.starts_with(folder))
-  paths.sorted().map(path => (Text(path[folder.size..]), read_file(path) else panic("it's listed")))
-}
 
 test "a report that's thrown away once it's printed can still be read" {
   with_december_1(() => {
@@ -686,35 +586,6 @@ test "the inputs aren't replaced unless the report's snapshot is saved" {
 
 // ## Comparing with a kept report
 
-// What `--since` prints from its headline's amount on. It mustn't change any file.
-fn changes_since(number: Int, arguments: Str = december_1) -> Text {
-  run = run_read_only("{arguments} --since {number}")
-  expect run.stderr == "" and run.exit_code == 0
-  run.stdout.cut_text("\nChange since report {number.zero_pad(6)}: ").1
-    else panic("the headline names the report")
-}
-
-fn net_since(number: Int, arguments: Str = december_1) -> Text {
-  changes_since(number, arguments).lines()[0]
-}
-
-fn request_count() -> Int {
-  Peers.times_asked("market").size + Peers.times_asked("meter").size
-}
-
-fn expect_cannot_name(number: Int, arguments: Str = december_1) {
-  expect_failure("{arguments} --since {number}", 4, "report {number.zero_pad(6)}")
-}
-
-// Three reports: of December 1, of its correction, and of a new reading for the same interval.
-fn report_two_revisions() {
-  _ = net_change(december_1)
-  publish_correction()
-  _ = net_change(december_1)
-  Peers.replace_first_readings("2026-12-01", 5, 900, 50)
-  _ = net_change(december_1)
-}
-
 test "any kept report can be named, with or without its zeros or a dry run" {
   with_december_1(() => {
     report_two_revisions()
@@ -725,13 +596,6 @@ test "any kept report can be named, with or without its zeros or a dry run" {
       expect run_read_only("{december_1} --since {other}") == plain
     }
   })
-}
-
-// The rows that a table of changes has for its days, without their padding.
-fn listed_days(changes: Str) -> List<Text> {
-  rows = changes.lines()[3..]
-  total = rows.find_where(row => row.starts_with("Total")) else panic("every table has a total")
-  rows[..total].map(row => unpadded(row))
 }
 
 test "what happened between the named report and now doesn't show" {
@@ -755,8 +619,6 @@ test "what happened between the named report and now doesn't show" {
     }
   })
 }
-
-const december_2 = "--meter BAT1 --from 2026-12-02 --to 2026-12-02"
 
 test "each day is compared with the last report that had it, up to the named one" {
   with_december_1_to_3(() => {
@@ -826,8 +688,6 @@ test "a number means the report that has it now, and removing a copy affects no 
 }
 
 fn move(from: Path, to: Path) { main_host().run_function(() => io.rename(from, to)) }
-
-fn copy_names(meter_id: Str = "BAT1") -> List<Text> { copies(meter_id).map(file => file.0) }
 
 test "a report whose copy was archived keeps its number, and can be named once that's back" {
   with_december_1(() => {
@@ -986,11 +846,6 @@ test "whatever a stopped run leaves, the reports before and after it can be name
 
 // ## The detail
 
-const december_1_in_detail = "{december_1} --detail"
-
-// All that follows the table of changes and a blank line.
-fn detail_in(changes: Str) -> Text { changes.split_text("\n\n")[2..].join("\n\n") }
-
 test "an interval whose price and reading have changed since a report has a row for each" {
   with_december_1(() => {
     report_two_revisions()
@@ -1069,8 +924,6 @@ test "a price or a reading that's gone is shown as none" {
 }
 
 // ## One line for no change
-
-const december_1_in_brief = "{december_1} --brief"
 
 const december_1_line = "No change for BAT1 from 2026-12-01 to 2026-12-01 since these days were last reported: earnings 28,800.00, 1 of 1 day final\n"
 
@@ -1285,8 +1138,6 @@ test "of several brief runs at once, one has the change and the others have the 
 }
 
 // ## Incomplete replies
-
-fn all_files() -> Map<Text, List<u8>> { main_host().edit_disk(disk => copy disk.files) }
 
 test "a reply that says it's incomplete is refused, and isn't booked as a loss" {
   (peer, wrapping, reason) = each(
@@ -1504,11 +1355,6 @@ test "a refused request isn't starved by later ones that would use up each minut
     Peers.set_limit(Limit { requests: each(4, 10), period: 1m })
     expect net_change("--meter BAT1 --from 2026-12-01") == "+28,800.00"
   })
-}
-
-fn time_spent_asking(peer: Str) -> Duration {
-  times = Peers.times_asked(peer)
-  times[times.size - 1] - times[0]
 }
 
 test "servers that never refuse are asked for four days at a time, with no pause" {

@@ -45,6 +45,8 @@ pub data Round {
   is_brief: Bool,
 }
 
+pub type Rounds = List<Round> where 4 <= it.size <= 8
+
 type Hours = Int where 0 <= it <= 24
 type Revisions = List<Revision> where it.size <= 3
 
