@@ -1,24 +1,22 @@
 // These tests run the real main against fake servers. Each begins on 2027-03-01 at 09:00 UTC.
 import io
 import tasks
-import time { Date }
 import server/scenarios {
-  Behavior, CommandResult, FakeResponse, Peers, check_all_or_nothing, check_concurrent, main_host,
-  move_clock, power_loss, read_file, read_file_bytes, remove_file, run_command, set_peer,
-  set_peer_behavior, start_command, wait, write_file,
+  Behavior, CommandResult, Peers, check_all_or_nothing, check_concurrent, main_host, move_clock,
+  power_loss, read_file, read_file_bytes, remove_file, run_command, set_peer, set_peer_behavior,
+  start_command, wait, write_file,
 }
-import ./end_to_end/closing_server { Closing }
-import ./end_to_end/fake_servers { Limit, Refusals, Wrapping, refusal }
+import ./end_to_end/fake_servers
 import ./end_to_end/model { Model, Rounds }
 import ./end_to_end/runs {
   all_files, changes_in, changes_since, copies, copy_names, detail_in, expect_cannot_name,
   expect_failure, first_day_in, listed_days, net_change, net_since, report_two_revisions,
-  request_count, run_read_only, time_spent_asking, unpadded,
+  run_read_only, unpadded,
 }
 import ./end_to_end/scenes {
   december_1, december_1_in_brief, december_1_in_detail, december_1_to_3, december_2, february_27,
   february_28, from_february_27, publish_correction, publish_first_data, publish_revisions,
-  server_settings, with_december_1, with_december_1_to_3, with_servers, with_unreported_change,
+  with_december_1, with_december_1_to_3, with_servers, with_unreported_change,
 }
 
 with scenarios
@@ -282,112 +280,6 @@ test "a token for plain http to another machine is refused, with advice that a u
     }
 
     expect Peers.times_asked("market").is_empty()
-  })
-}
-
-test "a redirect is refused, with no advice that's meant for a programmer" {
-  with_servers(() => {
-    set_peer("market", :status(301))
-    expect_failure(
-      february_27,
-      1,
-      "2027-02-27: the reply is a redirect (301), which isn't followed\n",
-    )
-  })
-}
-
-test "a server that fails is an error, and never a day with no data" {
-  (peer, what) = each(("market", "prices"), ("meter", "readings"))
-  behavior = each(
-    Behavior { response: :status(404) },
-    Behavior { response: :status(503) },
-    Behavior { body: "\{}" },
-    Behavior { body: "<html>" },
-    Behavior { delay: 1h },
-  )
-  with_servers(() => {
-    set_peer_behavior(peer, behavior)
-    expect_failure("--meter BAT1 --from 2027-03-01", 1, "can't get the {what} for 2027-03-01")
-  })
-}
-
-test "a request gets four attempts" {
-  peer = each("market", "meter")
-  with_servers(() => {
-    publish_first_data()
-    Peers.fail_first(peer, [503; 4])
-    expect_failure(february_27, 1, "503")
-    Peers.fail_first(peer, [503; 3])
-    expect net_change(february_27) == "+6,576.00"
-  })
-}
-
-test "a 408 or a 500 gets four attempts too" {
-  status: u16 = each(408, 500)
-  with_december_1(() => {
-    Peers.fail_first("meter", [status; 9])
-    expect_failure(december_1, 1, "{status}", day: "2026-12-01")
-    expect Peers.times_asked("meter").size == 4
-
-    Peers.fail_first("meter", [500, 408, 503])
-    expect net_change(december_1) == "+28,800.00"
-  })
-}
-
-test "a 429 neither uses up another failure's attempts nor lends it two minutes" {
-  (status, attempts) = each((u16(404), 1), (501, 1), (503, 4))
-  with_december_1(() => {
-    Peers.fail_first("meter", List.filled(5, u16(429)) + List.filled(9, status))
-    expect_failure(december_1, 1, "{status}", day: "2026-12-01")
-    expect Peers.times_asked("meter").size == 5 + attempts
-  })
-}
-
-test "a request late in a long report is still tried again" {
-  with_servers(() => {
-    publish_first_data()
-    set_peer_behavior("market", Behavior { delay: 1s })
-    Peers.fail_first("market", [503])
-    expect net_change("--meter BAT1 --from 2026-12-01") == "+6,612.00"
-  })
-}
-
-table Hiccup   | status: u16 {
-  slow_request | 408
-  busy         | 429
-  broken       | 500
-  bad_gateway  | 502
-  unavailable  | 503
-  late         | 504
-}
-
-type Hiccups = List<Hiccup> where it.size <= 3
-
-// The servers are slow, so that their trouble lasts for minutes.
-test "servers that answer each request by its fourth attempt give the same report as sound ones" (
-  at_market: Hiccups,
-  at_meter: Hiccups,
-) {
-  set_time_limit(120s)
-  with_servers(() => {
-    publish_first_data()
-    two_months = "--meter BAT1 --from 2027-01-01 --dry-run"
-    untroubled = run_command(two_months)
-    expect changes_in(untroubled).starts_with("+6,612.00")
-
-    for (peer, hiccups) in [("market", at_market), ("meter", at_meter)] {
-      set_peer_behavior(peer, Behavior { delay: 1s })
-      Peers.fail_first(peer, hiccups.map(hiccup => hiccup.status))
-    }
-
-    expect run_command(two_months) == untroubled
-  })
-}
-
-test "a wrong meter or token is an error" {
-  with_servers(() => {
-    expect_failure("--meter OTHER --from 2027-03-01", 1, "404")
-    expect_failure("METER_TOKEN=wrong {from_february_27}", 1, "401")
   })
 }
 
@@ -1134,397 +1026,5 @@ test "of several brief runs at once, one has the change and the others have the 
     runs = tasks.map_index(3, _ => run_command("{february_28} --brief"))
     expect runs.count(run => run == whole) == 1
     expect copies().map(file => file.1.starts_with("No change ")) == [false, false, true, true]
-  })
-}
-
-// ## Incomplete replies
-
-test "a reply that says it's incomplete is refused, and isn't booked as a loss" {
-  (peer, wrapping, reason) = each(
-    (
-      "meter",
-      Wrapping { fields: [`"error":"database unavailable"`], max_items: 0 },
-      "database unavailable",
-    ),
-    ("meter", Wrapping { fields: [`"next":"/p2"`], max_items: 100 }, "next page"),
-    ("meter", Wrapping { status: 206 }, "206"),
-    ("market", Wrapping { fields: [`"error":{"code":7}`], max_items: 0 }, `{"code":7}`),
-  )
-  with_december_1(() => {
-    expect net_change(december_1) == "+28,800.00"
-    Peers.wrap_replies(peer, wrapping)
-    expect_failure(december_1, 1, reason, day: "2026-12-01")
-
-    whole = Wrapping { fields: [`"error":null`, `"next":null`, `"source":"x"`] }
-    for server in ["market", "meter"] { Peers.wrap_replies(server, whole) }
-    expect net_change(december_1) == "0.00"
-  })
-}
-
-test "a price with six decimals is refused, even if a later edition replaces it" {
-  with_servers(() => {
-    Peers.publish("2026-12-01", "provisional", 0, 1, 100.000001)
-    Peers.publish_steady_day("2026-12-01")
-    expect_failure(december_1, 1, "can't get the prices", day: "2026-12-01")
-  })
-}
-
-table JsonValue | json: Str {
-  null          | "null"
-  no            | "false"
-  zero          | "0"
-  empty_text    | `""`
-  null_text     | `"null"`
-  empty_list    | "[]"
-  empty_object  | `{}`
-  nested        | `{"error": "inner", "next": "/inner"}`
-}
-
-type Success = Int where 200 <= it <= 299
-
-test "a reply is used just if it's a 200 with no error and no next page" (
-  status: Success?,
-  problem: JsonValue?,
-  next: JsonValue?,
-  other: JsonValue?,
-  is_from_market: Bool,
-) {
-  set_time_limit(120s)
-  var wrapping = Wrapping { status: status else 200 }
-  for (name, given) in [("error", problem), ("next", next), ("errors", other)] {
-    if given is some(value) { wrapping.fields.push("\"{name}\" : {value.json} ") }
-  }
-
-  with_unreported_change(() => {
-    whole = run_command("{february_28} --dry-run")
-    Peers.wrap_replies(if is_from_market { "market" } else { "meter" }, wrapping)
-    if wrapping.status == 200 and (problem else :null) is :null and (next else :null) is :null {
-      expect run_command(february_28) == whole
-    } else {
-      expect_failure(february_28, 1, "for 2027-02-28")
-    }
-  })
-}
-
-// ## Rate limits
-
-// Reports this many steady days from 2026-01-01, which have to come to this total.
-fn expect_steady_total(days: Int, total: Str) {
-  first = Date { year: 2026, month: 1, day: 1 }
-  last = first.plus_days(days - 1) else panic("that's a date")
-  for date in first.through(last) { Peers.publish_steady_day("{date}") }
-
-  run = run_command("--meter BAT1 --from {first} --to {last}")
-  expect run.stderr == "" and run.exit_code == 0
-  expect run.stdout.contains("{total}  {days} of {days} days final")
-}
-
-test "a month is reported at twenty requests a second" {
-  set_time_limit(120s)
-  with_servers(() => {
-    Peers.set_limit(Limit { requests: 20, period: 1s })
-    expect_steady_total(31, "892,800.00")
-  })
-}
-
-test "a month or two is reported under a limit by the minute that counts its refusals" {
-  set_time_limit(120s)
-  (requests, days, total) = each((20, 31, "892,800.00"), (30, 59, "1,699,200.00"))
-  with_servers(() => {
-    Peers.set_limit(Limit { requests, period: 1m, is_sliding: true, refusals: :counted })
-    expect_steady_total(days, total)
-  })
-}
-
-// A server has to allow at least the four days that are fetched at once.
-type Allowance = Int where 4 <= it <= 30
-
-test "a limit by the second or the minute never changes a report" (
-  requests: Allowance,
-  is_by_minute: Bool,
-  is_sliding: Bool,
-  is_shared: Bool,
-) {
-  set_time_limit(120s)
-  with_servers(() => {
-    publish_first_data()
-    three_months = "--meter BAT1 --from 2026-12-01"
-    unlimited = run_command("{three_months} --dry-run")
-    expect changes_in(unlimited).starts_with("+6,612.00")
-
-    period = if is_by_minute { 1m } else { 1s }
-    Peers.set_limit(Limit { requests, period, is_sliding, is_shared })
-    expect run_command(three_months) == unlimited
-  })
-}
-
-test "a minute that a server asks for is counted from its latest refusal" {
-  set_time_limit(120s)
-  with_servers(() => {
-    limit = Limit { requests: 12, period: 1m, is_sliding: true, is_shared: true }
-    Peers.set_limit(Limit { ..limit, refusals: :lock_out, retry_after_s: 60 })
-    expect_steady_total(25, "720,000.00")
-  })
-}
-
-type PerMinute = Int where 20 <= it <= 40
-type Seconds = Int where 0 <= it <= 60
-type Tenths = Int where 0 <= it <= 20
-
-// The number of days decides how many requests are left to be refused together at the end.
-type Days = Int where 21 <= it <= 62
-
-fn last_days(days: Days) -> Text {
-  "--meter BAT1 --from {time.date(Clock.now() - 24h * (days - 1))}"
-}
-
-test "no limit of twenty a minute or more that a quiet minute clears changes a report" (
-  per_minute: PerMinute,
-  is_sliding: Bool,
-  is_shared: Bool,
-  retry_after: Seconds?,
-  delays: [Tenths; 2],
-  days: Days,
-) {
-  set_time_limit(120s)
-  refusals = each(Refusals.all)
-  with_servers(() => {
-    publish_first_data()
-    options = last_days(days)
-    unlimited = run_command("{options} --dry-run")
-    expect changes_in(unlimited).starts_with("+6,612.00")
-
-    for at, peer in ["market", "meter"] {
-      set_peer_behavior(peer, Behavior { delay: 100ms * delays[at] })
-    }
-
-    // A server that locks a client out, and says for how long, has to say the whole minute.
-    retry_after_s: Int? = retry_after.map(asked => if refusals is :lock_out { 60 } else { asked })
-    requests = if is_shared { per_minute / 2 } else { per_minute }
-    Peers.set_limit(Limit { requests, period: 1m, is_sliding, is_shared, refusals, retry_after_s })
-    expect run_command(options) == unlimited
-  })
-}
-
-// Together they ask for less than two minutes.
-type RetryAfter = Int where 0 <= it <= 9
-type RetryAfters = List<RetryAfter?> where it.size <= 12
-
-test "a refused request is sent again, and never sooner than Retry-After says" (
-  asked: RetryAfters,
-) {
-  set_time_limit(120s)
-  peer = each("market", "meter")
-  with_servers(() => {
-    publish_first_data()
-    Peers.answer_first(peer, asked.map(seconds => refusal(seconds)))
-    expect net_change(february_28) == "+36.00"
-
-    times = Peers.times_asked(peer)
-    expect times.size == asked.size + 1
-    for at, seconds in asked { expect times[at + 1] - times[at] >= 1s * (seconds else 0) }
-  })
-}
-
-test "a year is reported at five requests a second, in little more time than that takes" {
-  set_time_limit(120s)
-  (requests, period) = each((5, 1s), (1, 200ms))
-  is_sliding = each(false, true)
-  with_servers(() => {
-    Peers.set_limit(Limit { requests, period, is_sliding })
-    Peers.publish_steady_day("2026-12-01")
-    expect net_change("--meter BAT1 --from 2026-01-01 --to 2026-12-31") == "+28,800.00"
-    expect time_spent_asking("market") < 100s
-  })
-}
-
-test "a limit by the second never makes a run wait for a quiet minute" {
-  set_time_limit(120s)
-  (requests, is_shared, refusals) = (each(1, 5, 20), each(false, true), each(Refusals.all))
-  with_servers(() => {
-    Peers.set_limit(Limit { requests, period: 1s, is_sliding: true, is_shared, refusals })
-    expect net_change("--meter BAT1 --from 2026-01-01 --to 2026-01-31") == "0.00"
-
-    times = (Peers.times_asked("market") + Peers.times_asked("meter")).sorted()
-    for at in 1..times.size { expect times[at] - times[at - 1] < 5s }
-  })
-}
-
-test "a refused request isn't starved by later ones that would use up each minute's allowance" {
-  with_december_1(() => {
-    Peers.set_limit(Limit { requests: each(4, 10), period: 1m })
-    expect net_change("--meter BAT1 --from 2026-12-01") == "+28,800.00"
-  })
-}
-
-test "servers that never refuse are asked for four days at a time, with no pause" {
-  with_servers(() => {
-    set_peer_behavior("market", Behavior { delay: 1s })
-    _ = net_change("--meter BAT1 --from 2027-02-01 --to 2027-02-12")
-    expect Peers.times_asked("meter").size == 12 and time_spent_asking("meter") < 2200ms
-  })
-}
-
-test "a Retry-After beyond two minutes fails the run at once" {
-  asked = each("121", "300", "99999999999999999999", "Mon, 01 Mar 2027 10:00:00 GMT")
-  with_december_1(() => {
-    Peers.answer_first("market", [FakeResponse { status: 429, headers: [("retry-after", asked)] }])
-    started = Clock.monotonic()
-    expect_failure(december_1, 1, "429", day: "2026-12-01")
-    expect Peers.times_asked("market").size == 1 and Clock.monotonic() - started < 1s
-  })
-}
-
-test "the two minutes are for all of a request's waits together" {
-  with_december_1(() => {
-    Peers.answer_first("meter", [refusal(70), refusal(70)])
-    expect_failure(december_1, 1, "429", day: "2026-12-01")
-    expect Peers.times_asked("meter").size == 2
-
-    Peers.answer_first("meter", [refusal(120)])
-    expect net_change(december_1) == "+28,800.00"
-  })
-}
-
-test "a request that's always refused is tried for two minutes, and 150 times at most" {
-  cycle: List<u16> = each([429], [429, 503], [429, 503, 503, 503])
-  with_december_1(() => {
-    Peers.fail_first("market", List.filled_by(200, at => cycle[at % cycle.size]))
-    expect_failure(december_1, 1, "429", day: "2026-12-01")
-    expect Peers.times_asked("market").size <= 150 and 2m <= time_spent_asking("market") < 122s
-  })
-}
-
-test "a request that fails ends the run at once, even while others are waiting" {
-  with_servers(() => {
-    set_peer("market", :status(429))
-    set_peer_behavior("meter", Behavior { response: :status(404), delay: 5s })
-    started = Clock.monotonic()
-    expect_failure(from_february_27, 1, "404")
-    expect Clock.monotonic() - started < 6s
-  })
-}
-
-// ## Slow servers
-
-test "a month is reported from a market server that takes three seconds over each request" {
-  set_time_limit(120s)
-  with_servers(() => {
-    Peers.answer_in_turn(["market"], [3s])
-    expect_steady_total(31, "892,800.00")
-  })
-}
-
-test "a week is reported from one server for both addresses that takes five seconds over each" {
-  with_servers(() => {
-    Peers.answer_in_turn(["market", "meter"], [5s])
-    expect_steady_total(7, "201,600.00")
-  })
-}
-
-type TenthsOfWork = Int where 0 <= it <= 50
-type WorkTimes = List<TenthsOfWork> where 1 <= it.size <= 5
-
-test "a server that takes up to five seconds over each request in turn is asked for each just once" (
-  tenths: WorkTimes,
-  days: Days,
-) {
-  set_time_limit(120s)
-  peers: List<Text> = each(["market"], ["meter"], ["market", "meter"])
-  with_servers(() => {
-    publish_first_data()
-    options = last_days(days)
-    prompt = run_command("{options} --dry-run")
-    expect changes_in(prompt).starts_with("+6,612.00")
-
-    Peers.answer_in_turn(peers, tenths.map(count => 100ms * count))
-    expect run_command(options) == prompt
-    expect request_count() == 4 * days
-  })
-}
-
-test "a request that times out or loses its connection gets four attempts" {
-  unanswered = each(FakeResponse { delay_ms: 3_600_000 }, FakeResponse { status: 0 })
-  with_december_1(() => {
-    Peers.answer_first("meter", List.filled(9, unanswered))
-    expect_failure(december_1, 1, "response", day: "2026-12-01")
-    expect Peers.times_asked("meter").size == 4
-
-    Peers.answer_first("meter", List.filled(3, unanswered))
-    expect net_change(december_1) == "+28,800.00"
-  })
-}
-
-test "no new request is sent while one that timed out is being tried again" {
-  with_servers(() => {
-    Peers.answer_in_turn(["market"], [1s])
-    stalled = Behavior { path: "/regions/SA1/prices/2026-01-01", response: :stall }
-    set_peer_behavior("market", stalled)
-    expect_failure("--meter BAT1 --from 2026-01-01", 1, "for 2026-01-01")
-    expect time_spent_asking("meter") < 51s
-  })
-}
-
-test "a server that's unavailable may ask for 48 seconds in all" {
-  with_december_1(() => {
-    Peers.answer_first("meter", [24, 25].map(s => FakeResponse { ..refusal(s), status: 503 }))
-    expect_failure(december_1, 1, "503", day: "2026-12-01")
-    expect Peers.times_asked("meter").size == 2
-
-    Peers.answer_first("meter", [24, 23].map(s => FakeResponse { ..refusal(s), status: 503 }))
-    expect net_change(december_1) == "+28,800.00"
-  })
-}
-
-test "a server that never answers fails the run within five minutes" {
-  with_december_1(() => {
-    _ = net_change(december_1)
-    set_peer("meter", :stall)
-    started = Clock.monotonic()
-    expect_failure(december_1, 1, "no response arrived in time", day: "2026-12-01")
-    expect Clock.monotonic() - started < 5m
-  })
-}
-
-// ## Connections that are closed without warning
-
-// Runs a scene in which the same servers can also be reached through `closing_server.variables`.
-fn with_closing_server(closing: Closing, scene: fn()) {
-  scenarios.run(
-    main,
-    autostart: false,
-    settings: server_settings(),
-    beside: () => closing_server.serve(closing),
-    scene,
-  )
-}
-
-// From a millisecond to over half an hour.
-type Doublings = Int where 0 <= it <= 21
-
-test "a server that closes each connection, however soon or late, never changes a report" (
-  doublings: Doublings?,
-  sends_408: Bool,
-  hiccups: Hiccups,
-) {
-  set_time_limit(120s)
-  after = doublings.map(count => 1ms * (1 << count)) else 0s
-  with_closing_server(Closing { after, sends_408 }, () => {
-    publish_first_data()
-    usual = run_command("{last_days(31)} --dry-run")
-    expect changes_in(usual).starts_with("+6,612.00")
-
-    Peers.fail_first("market", hiccups.map(hiccup => hiccup.status))
-    expect run_command("{closing_server.variables} {last_days(31)}") == usual
-  })
-}
-
-test "a connection that's closed late takes none of the four attempts, and delays a run just once" {
-  closing = Closing { after: each(20s, 1h), sends_408: each(false, true) }
-  with_closing_server(closing, () => {
-    Peers.fail_first("market", List.filled(each(0, 3), u16(503)))
-    started = Clock.monotonic()
-    expect net_change("{closing_server.variables} {last_days(31)}") == "0.00"
-    expect Clock.monotonic() - started < 1m
   })
 }

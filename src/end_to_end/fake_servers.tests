@@ -37,6 +37,18 @@ pub fn refusal(retry_after_s: Int?) -> FakeResponse {
   FakeResponse { status: 429, headers: [("retry-after", "{seconds}")] }
 }
 
+// A failure that passes. A request outlasts any three of them.
+pub table Hiccup | status: u16 {
+  slow_request   | 408
+  busy           | 429
+  broken         | 500
+  bad_gateway    | 502
+  unavailable    | 503
+  late           | 504
+}
+
+pub type Hiccups = List<Hiccup> where it.size <= 3
+
 // These servers have one worker between them, who takes requests in order, even abandoned ones.
 type Queue { peers: List<Text>, work_times: List<Duration>, taken: Int = 0, free_at: Moment }
 

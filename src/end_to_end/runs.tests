@@ -1,4 +1,5 @@
 // Running the command in a scene, and looking at what it saved, asked for and printed.
+import time { Date }
 import server/scenarios { CommandResult, Peers, main_host, read_file, run_command }
 import ./fake_servers
 import ./scenes { december_1, publish_correction }
@@ -100,4 +101,15 @@ pub fn report_two_revisions() {
   _ = net_change(december_1)
   Peers.replace_first_readings("2026-12-01", 5, 900, 50)
   _ = net_change(december_1)
+}
+
+// Reports this many steady days from 2026-01-01, which have to come to this total.
+pub fn expect_steady_total(days: Int, total: Str) {
+  first = Date { year: 2026, month: 1, day: 1 }
+  last = first.plus_days(days - 1) else panic("that's a date")
+  for date in first.through(last) { Peers.publish_steady_day("{date}") }
+
+  run = run_command("--meter BAT1 --from {first} --to {last}")
+  expect run.stderr == "" and run.exit_code == 0
+  expect run.stdout.contains("{total}  {days} of {days} days final")
 }
