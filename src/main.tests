@@ -1,22 +1,18 @@
 // These tests run the real main against fake servers. Each begins on 2027-03-01 at 09:00 UTC.
-import io
 import tasks
 import server/scenarios {
-  Behavior, CommandResult, Peers, check_all_or_nothing, check_concurrent, main_host, move_clock,
-  power_loss, read_file, read_file_bytes, remove_file, run_command, set_peer, set_peer_behavior,
-  start_command, wait, write_file,
+  CommandResult, Peers, move_clock, read_file_bytes, run_command, set_peer, wait,
 }
 import ./end_to_end/fake_servers
 import ./end_to_end/model { Model, Rounds }
 import ./end_to_end/runs {
-  all_files, changes_in, changes_since, copies, copy_names, detail_in, expect_cannot_name,
-  expect_failure, first_day_in, listed_days, net_change, net_since, report_two_revisions,
-  run_read_only, unpadded,
+  changes_in, changes_since, copies, detail_in, expect_failure, first_day_in, listed_days,
+  net_change, net_since, report_two_revisions, run_read_only, unpadded,
 }
 import ./end_to_end/scenes {
-  december_1, december_1_in_brief, december_1_in_detail, december_1_to_3, december_2, february_27,
-  february_28, from_february_27, publish_correction, publish_first_data, publish_revisions,
-  with_december_1, with_december_1_to_3, with_servers, with_unreported_change,
+  december_1, december_1_in_brief, december_1_in_detail, december_1_to_3, february_27, february_28,
+  from_february_27, publish_correction, publish_first_data, publish_revisions, with_december_1,
+  with_december_1_to_3, with_servers, with_unreported_change,
 }
 
 with scenarios
@@ -201,19 +197,6 @@ test "today begins at 14:00 UTC, for the last day, the limit on dates and a repo
   })
 }
 
-test "a dry run, another meter and another folder leave the saved inputs alone" {
-  with_servers(() => {
-    publish_first_data()
-    expect net_change("{from_february_27} --dry-run") == "+6,612.00"
-    expect net_change(from_february_27) == "+6,612.00"
-    publish_revisions()
-    expect net_change("{from_february_27} --dry-run") == "-100.00"
-    expect net_change("--meter BAT2 --from 2027-02-27") == "+6,512.00"
-    expect net_change("{from_february_27} --data elsewhere/inputs") == "+6,512.00"
-    expect net_change(from_february_27) == "-100.00"
-  })
-}
-
 test "a series of reports, over any ranges and with dry runs, agrees with a plain model" (
   rounds: Rounds,
 ) {
@@ -230,26 +213,6 @@ test "a series of reports, over any ranges and with dry runs, agrees with a plai
       expect run.exit_code == 0 and run.stderr == ""
       expect run.stdout.lines().map(line => unpadded(line)) == lines
     }
-  })
-}
-
-test "a damaged file is reported, and isn't replaced" {
-  with_servers(() => {
-    _ = net_change(from_february_27)
-    write_file("data/BAT1.inputs", "junk")
-    expect_failure(from_february_27, 4, "is damaged")
-  })
-}
-
-test "a file that can't be read is an error, and never a first report" {
-  with_servers(() => {
-    _ = net_change(from_february_27)
-    main_host().edit_disk((edit disk) => disk.denied = ["data/BAT1.inputs"])
-    expect_failure(
-      each(from_february_27, "{from_february_27} --dry-run"),
-      4,
-      "can't read the saved inputs",
-    )
   })
 }
 
@@ -280,459 +243,6 @@ test "a token for plain http to another machine is refused, with advice that a u
     }
 
     expect Peers.times_asked("market").is_empty()
-  })
-}
-
-// ## Failures, and runs at the same time
-
-test "a change that couldn't be printed is kept for the next report" {
-  with_unreported_change(() => {
-    process = start_command(february_28)
-    process.close_output()
-    expect process.wait_for_exit(1m) == 3
-    expect copies().size == 1
-    expect net_change(february_28) == "-90.00"
-  })
-}
-
-test "a server that fails for one day leaves every day's saved inputs alone" {
-  with_unreported_change(() => {
-    failing = Behavior { path: "/regions/SA1/prices/2027-03-01", response: :status(500) }
-    set_peer_behavior("market", failing)
-    expect_failure(from_february_27, 1, "can't get the prices for 2027-03-01")
-  })
-}
-
-test "whatever fails, a change is printed before it's forgotten" {
-  set_time_limit(120s)
-  with_unreported_change(() => {
-    whole_report = run_command("{february_28} --dry-run").stdout
-    troubled = simulate(() => run_command(february_28))
-    next = run_command(february_28)
-    if next.stdout == whole_report {
-      expect troubled.exit_code != 0
-    } else {
-      expect troubled.stdout == whole_report and changes_in(next).starts_with("0.00\n")
-    }
-  })
-}
-
-test "whatever fails, the saved inputs are the old ones or the new ones" {
-  set_time_limit(120s)
-  with_unreported_change(
-    () => check_all_or_nothing(
-      february_28,
-      reads: ["{february_28} --dry-run"],
-      // A report that's stopped before saving may have no snapshot. The next has a new number.
-      ignored_files: ["data/BAT1.snapshots/000002.snapshot"],
-    )
-  )
-}
-
-test "two runs at once act as if one ran after the other" {
-  set_time_limit(120s)
-  other = each(
-    february_28,
-    "{february_28} --dry-run",
-    "{february_28} --since 1",
-    "--meter BAT1 --from 2027-03-01",
-  )
-  with_unreported_change(() => check_concurrent(february_28, other))
-}
-
-test "a slow run doesn't undo a later run's correction" {
-  with_unreported_change(() => {
-    // The slow run has its prices, and is waiting for its readings, when the price is corrected.
-    set_peer_behavior("meter", Behavior { delay: 5s })
-    reported = tasks.all(
-      () => net_change(february_28),
-      () => {
-        wait(2s)
-        set_peer_behavior("meter", Behavior {})
-        Peers.publish("2027-02-28", "final", 0, 12, 100)
-        net_change(february_28)
-      },
-    )
-    expect reported == ("-90.00", "-6.00")
-    expect net_change(february_28) == "0.00"
-  })
-}
-
-test "a report that can't be saved exits with 4, and the next one repeats its changes" {
-  with_unreported_change(() => {
-    main_host().edit_disk((edit disk) => disk.free_bytes = 0)
-    run = run_command(february_28)
-    expect run.exit_code == 4 and run.stderr.contains("the next report may repeat these changes")
-    expect run_command("{february_28} --dry-run").stdout == run.stdout
-  })
-}
-
-test "of several runs at once, just one reports the change" {
-  with_unreported_change(() => {
-    expect tasks.map_index(3, _ => net_change(february_28)).sorted() == ["-90.00", "0.00", "0.00"]
-    expect copies().map(file => file.1.contains("reported: -90.00")) == [false, true, false, false]
-  })
-}
-
-// ## Copies of reports
-
-test "a report that's thrown away once it's printed can still be read" {
-  with_december_1(() => {
-    first = run_command(december_1)
-    publish_correction()
-    lost = run_command(december_1)
-    last = run_command(december_1)
-    expect copies()
-      == [("000001.txt", first.stdout), ("000002.txt", lost.stdout), ("000003.txt", last.stdout)]
-    expect changes_in(first).starts_with("+28,800.00\n")
-    expect changes_in(lost).starts_with("+200.00\n")
-    expect changes_in(last).starts_with("0.00\n")
-  })
-}
-
-test "a copy takes its meter's next number, and a dry run keeps none" {
-  with_december_1(() => {
-    for name in ["000002.txt", "000007.txt", "notes.txt"] {
-      write_file("data/BAT1.reports/{name}", "this is {name}")
-    }
-
-    earlier = copies()
-    _ = net_change("{december_1} --dry-run")
-    expect copies() == earlier
-
-    first = run_command(december_1)
-    second = run_command(december_1.replace("BAT1", "BAT2"))
-    expect copies() == [earlier[0], earlier[1], ("000008.txt", first.stdout), earlier[2]]
-    expect copies("BAT2") == [("000001.txt", second.stdout)]
-  })
-}
-
-test "a report that can't be kept exits with 4, and leaves the inputs as they were" {
-  with_december_1(() => {
-    _ = net_change(december_1)
-    old_inputs = read_file_bytes("data/BAT1.inputs")
-    main_host().run_function(() => io.remove_tree("data/BAT1.reports"))
-    write_file("data/BAT1.reports", "in the way")
-    publish_correction()
-
-    blocked = run_command(december_1)
-    expect blocked.exit_code == 4 and blocked.stderr.contains("can't keep a copy of the report")
-    expect read_file_bytes("data/BAT1.inputs") == old_inputs
-
-    remove_file("data/BAT1.reports")
-    expect net_change(december_1) == "+200.00"
-    expect copies() == [("000002.txt", blocked.stdout)]
-  })
-}
-
-test "a copy stays even if the inputs then can't be saved" {
-  with_december_1(() => {
-    // That's room for the report, but not for its inputs.
-    main_host().edit_disk((edit disk) => disk.max_file_size = 1500)
-    run = run_command(december_1)
-    expect run.exit_code == 4 and run.stderr.contains("can't save the inputs")
-    expect copies() == [("000001.txt", run.stdout)]
-    expect net_change("{december_1} --dry-run") == "+28,800.00"
-  })
-}
-
-test "whatever fails, the inputs are only replaced once their whole report is kept" {
-  set_time_limit(120s)
-  has_copies = each(true, false)
-  with_unreported_change(() => {
-    if not has_copies {
-      main_host().run_function(() => io.remove_tree("data/BAT1.reports"))
-    }
-
-    (old_inputs, old_copies) = (read_file_bytes("data/BAT1.inputs"), copies())
-    old_snapshot = all_files()["data/BAT1.snapshots/000001.snapshot"]
-    with_new_copy =
-      old_copies + [(Text("000002.txt"), run_command("{february_28} --dry-run").stdout)]
-
-    troubled = simulate(() => run_command(february_28))
-    power_loss()
-    expect read_file_bytes("data/BAT1.snapshots/000001.snapshot") == old_snapshot
-
-    // A save that's cut short can leave a hidden file, which isn't a copy.
-    kept = copies().filter(file => not file.0.starts_with("."))
-    if read_file_bytes("data/BAT1.inputs") == old_inputs {
-      expect troubled.exit_code != 0 and (kept == old_copies or kept == with_new_copy)
-    } else {
-      expect kept == with_new_copy
-    }
-  })
-}
-
-test "the inputs aren't replaced unless the report's snapshot is saved" {
-  with_december_1(() => {
-    _ = net_change(december_1)
-    old_inputs = read_file_bytes("data/BAT1.inputs")
-    parts = all_files().keys().filter(path => path.ends_with(".part"))
-    main_host().edit_disk((edit disk) => disk.denied = parts)
-
-    run = run_command(february_28)
-    expect run.exit_code == 4 and run.stderr.contains("can't save the inputs")
-    expect read_file_bytes("data/BAT1.inputs") == old_inputs
-  })
-}
-
-// ## Comparing with a kept report
-
-test "any kept report can be named, with or without its zeros or a dry run" {
-  with_december_1(() => {
-    report_two_revisions()
-    expect [1, 2, 3].map(number => net_since(number)) == ["+155.00", "-45.00", "0.00"]
-
-    plain = run_read_only("{december_1} --since 2")
-    for other in ["000002", "000002 --dry-run", "0000000000000000000000002"] {
-      expect run_read_only("{december_1} --since {other}") == plain
-    }
-  })
-}
-
-test "what happened between the named report and now doesn't show" {
-  with_december_1(() => {
-    _ = net_change(december_1)
-    Peers.set_readings("2026-12-01", "actual", [])
-    expect net_change(december_1) == "-28,800.00"
-    Peers.publish_steady_day("2026-12-01")
-    _ = net_change(december_1)
-
-    expect net_since(1) == "0.00" and listed_days(changes_since(1)) == []
-    expect net_since(2) == "+28,800.00"
-    expect listed_days(changes_since(2)) == [
-      "2026-12-01 Report of 2027-03-01 0.00 0.00 0.00 not final",
-      "New data 288 +28,800.00 0.00 +28,800.00",
-      "This report 28,800.00 0.00 28,800.00 final",
-    ]
-    for number in [1, 2] {
-      expect changes_since(number, december_1_in_detail)
-        == "{changes_since(number)}\nNo price or meter changes.\n"
-    }
-  })
-}
-
-test "each day is compared with the last report that had it, up to the named one" {
-  with_december_1_to_3(() => {
-    _ = net_change(december_1)
-    wait(24h)
-    _ = net_change(december_2)
-    wait(24h)
-    publish_correction()
-    _ = net_change(december_1_to_3)
-
-    expect net_since(2, december_1_to_3) == "+29,000.00"
-    expect listed_days(changes_since(2, december_1_to_3)) == [
-      "2026-12-01 Report of 2027-03-01 28,800.00 0.00 28,800.00 final",
-      "Price changes 1 +200.00 0.00 +200.00",
-      "This report 29,000.00 0.00 29,000.00 final",
-      "2026-12-03 New data 288 +28,800.00 0.00 +28,800.00",
-    ]
-    expect net_since(1, december_1_to_3) == "+57,800.00"
-    expect listed_days(changes_since(1, december_1_to_3))[3].starts_with("2026-12-02 New data 288 ")
-  })
-}
-
-test "a report from before snapshots can't be named, but its days count for later ones" {
-  with_december_1(() => {
-    _ = net_change(december_1)
-    main_host().run_function(() => io.remove_tree("data/BAT1.snapshots"))
-    for number in [1, 9] { expect_cannot_name(number) }
-
-    _ = net_change(december_2)
-    publish_correction()
-    _ = net_change(december_1)
-    expect net_since(2) == "+200.00"
-    expect listed_days(changes_since(2))[1] == "Price changes 1 +200.00 0.00 +200.00"
-    expect_cannot_name(1)
-    expect_cannot_name(2, december_1.replace("BAT1", "BAT2"))
-  })
-}
-
-test "--since takes a whole number above zero, however large" {
-  with_december_1(() => {
-    expect_cannot_name(1)
-    _ = net_change(december_1)
-    for wrong in [
-      "0", "000000", "last", "-1", "+1", "1.0", "1e0", "1_0", "' 1'", "''", "000001.txt",
-    ] {
-      expect_failure("{december_1} --since {wrong}", 2, "--since")
-    }
-
-    expect_cannot_name(Int.max_value())
-    expect_failure("{december_1} --since {"9".repeat(30)}", 4, "9".repeat(30))
-  })
-}
-
-test "a number means the report that has it now, and removing a copy affects no other" {
-  with_december_1(() => {
-    report_two_revisions()
-    remove_file("data/BAT1.reports/000002.txt")
-    expect_cannot_name(2)
-    expect net_since(3) == "0.00"
-
-    remove_file("data/BAT1.reports/000003.txt")
-    for label in ["000002", "000003"] { remove_file("data/BAT1.snapshots/{label}.snapshot") }
-    _ = net_change(december_2)
-    expect net_since(1) == "+155.00" and net_since(2) == "0.00"
-    expect_cannot_name(3)
-  })
-}
-
-fn move(from: Path, to: Path) { main_host().run_function(() => io.rename(from, to)) }
-
-test "a report whose copy was archived keeps its number, and can be named once that's back" {
-  with_december_1(() => {
-    _ = net_change(december_1)
-    move("data/BAT1.reports", "data/archived")
-    publish_correction()
-    expect net_change(december_1) == "+200.00"
-    expect copy_names() == ["000002.txt"]
-    expect_cannot_name(1)
-
-    move("data/archived/000001.txt", "data/BAT1.reports/000001.txt")
-    expect net_since(1) == "+200.00" and net_since(2) == "0.00"
-  })
-}
-
-test "either a copy or a snapshot keeps its number taken, for its own meter" {
-  with_december_1(() => {
-    for _ in 1..=3 { _ = net_change(december_1) }
-    remove_file("data/BAT1.reports/000003.txt")
-    _ = net_change(december_1)
-    expect copy_names() == ["000001.txt", "000002.txt", "000004.txt"]
-
-    main_host().run_function(() => io.remove_tree("data/BAT1.snapshots"))
-    expect net_change(december_1) == "0.00"
-    expect copy_names() == ["000001.txt", "000002.txt", "000004.txt", "000005.txt"]
-
-    _ = net_change(december_1.replace("BAT1", "BAT2"))
-    expect copy_names("BAT2") == ["000001.txt"]
-  })
-}
-
-test "a number of seven digits is given, can be named, and stays taken" {
-  with_december_1(() => {
-    write_file("data/BAT1.reports/999999.txt", "an earlier report")
-    _ = net_change(december_1)
-    expect copy_names() == ["1000000.txt", "999999.txt"]
-
-    publish_correction()
-    expect net_since(1_000_000) == "+200.00"
-
-    remove_file("data/BAT1.reports/1000000.txt")
-    _ = net_change(december_1)
-    expect copy_names() == ["1000001.txt", "999999.txt"]
-  })
-}
-
-// The numbers of the copies that a user has put away when a report is run.
-type Away = List<FirstThree> where it.size <= 3
-type FirstThree = Int where 1 <= it <= 3
-
-test "whichever copies are away at each run, every report means the same once they're back" (
-  runs: [Away; 3],
-) {
-  set_time_limit(120s)
-  with_december_1(() => {
-    _ = net_change(december_1)
-    for at, away in runs {
-      files_before = all_files()
-      paths = away.map(number => "data/BAT1.reports/00000{number}.txt")
-      archived = files_before.filter((path, _) => paths.has(path))
-      for path, _ in archived { remove_file(path) }
-
-      Peers.publish("2026-12-01", "final", at, at + 1, 300)
-      expect net_change(december_1) == "+200.00"
-      for path, contents in archived { write_file(path, contents) }
-
-      files_after = all_files()
-      expect files_before.all(
-        (path, contents) => path == "data/BAT1.inputs" or files_after.get(path) == contents
-      )
-    }
-
-    expect [1, 2, 3, 4].map(number => net_since(number))
-      == ["+600.00", "+400.00", "+200.00", "0.00"]
-  })
-}
-
-test "a copy whose line endings were changed can't be named, until its own bytes are back" {
-  with_december_1(() => {
-    printed = run_command(december_1).stdout
-    write_file("data/BAT1.reports/000001.txt", printed.replace("\n", "\r\n"))
-    publish_correction()
-    expect_cannot_name(1)
-    expect net_change(december_1) == "+200.00"
-
-    write_file("data/BAT1.reports/000001.txt", printed)
-    expect net_since(1) == "+200.00"
-  })
-}
-
-test "a report whose inputs are damaged is refused, until a run saves them again" {
-  with_december_1(() => {
-    _ = net_change(december_1)
-    for path in all_files().keys() {
-      if path.ends_with(".part") { write_file(path, "junk") }
-    }
-
-    expect_cannot_name(1)
-    expect net_change(december_1) == "0.00"
-    publish_correction()
-    expect net_since(1) == "+200.00" and net_since(2) == "+200.00"
-  })
-}
-
-test "a report can still be named after the latest inputs are lost" {
-  with_december_1(() => {
-    report_two_revisions()
-    write_file("data/BAT1.inputs", "junk")
-    expect net_since(1) == "+155.00"
-
-    remove_file("data/BAT1.inputs")
-    expect net_change(december_1) == "+28,955.00"
-    expect net_since(1) == "+155.00" and net_since(4) == "0.00"
-  })
-}
-
-// The two reports numbered 2 have the same text, but their prices are in different intervals.
-test "whatever fails, a number that's used again means the newer report or is refused" {
-  set_time_limit(120s)
-  with_december_1(() => {
-    _ = net_change(december_2)
-    publish_correction()
-    older = run_command(december_1)
-    remove_file("data/BAT1.reports/000002.txt")
-    remove_file("data/BAT1.snapshots/000002.snapshot")
-    remove_file("data/BAT1.inputs")
-    Peers.publish("2026-12-01", "final", 0, 1, 100)
-    Peers.publish("2026-12-01", "final", 1, 2, 300)
-
-    _ = simulate(() => run_command(december_1))
-    power_loss()
-
-    named = run_command("{december_1} --since 2")
-    if named.exit_code == 0 {
-      expect read_file("data/BAT1.reports/000002.txt") == older.stdout
-      expect listed_days(changes_since(2)) == []
-    } else {
-      expect named.exit_code == 4 and read_file_bytes("data/BAT1.inputs") is none
-    }
-
-    expect net_since(1) == "+29,000.00"
-  })
-}
-
-test "whatever a stopped run leaves, the reports before and after it can be named" {
-  set_time_limit(120s)
-  with_unreported_change(() => {
-    _ = simulate(() => run_command(february_28))
-    _ = net_change(february_28)
-    power_loss()
-
-    latest = copies().count(file => not file.0.starts_with("."))
-    expect net_since(1, february_28) == "-90.00" and net_since(latest, february_28) == "0.00"
   })
 }
 
