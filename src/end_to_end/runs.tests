@@ -50,9 +50,6 @@ pub fn listed_days(changes: Str) -> List<Text> {
   rows[..total].map(row => unpadded(row))
 }
 
-// All that follows the table of changes and a blank line.
-pub fn detail_in(changes: Str) -> Text { changes.split_text("\n\n")[2..].join("\n\n") }
-
 // ## Runs
 
 // The net change that a report gives.
