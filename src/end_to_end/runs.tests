@@ -1,5 +1,4 @@
 // Running the command in a scene, and looking at what it saved, asked for and printed.
-import time { Date }
 import server/scenarios { CommandResult, Peers, main_host, read_file, run_command }
 import ./fake_servers
 import ./scenes { december_1, publish_correction }
@@ -7,7 +6,7 @@ import ./scenes { december_1, publish_correction }
 with scenarios
 with Peers = fake_servers.Servers.new()
 
-// ## Files
+// ## Files and requests
 
 pub fn all_files() -> Map<Text, List<u8>> { main_host().edit_disk(disk => copy disk.files) }
 
@@ -20,15 +19,8 @@ pub fn copies(meter_id: Str = "BAT1") -> List<(Text, Text)> {
 
 pub fn copy_names(meter_id: Str = "BAT1") -> List<Text> { copies(meter_id).map(file => file.0) }
 
-// ## Requests
-
 pub fn request_count() -> Int {
   Peers.times_asked("market").size + Peers.times_asked("meter").size
-}
-
-pub fn time_spent_asking(peer: Str) -> Duration {
-  times = Peers.times_asked(peer)
-  times[times.size - 1] - times[0]
 }
 
 // ## The parts of a report
@@ -98,15 +90,4 @@ pub fn report_two_revisions() {
   _ = net_change(december_1)
   Peers.replace_first_readings("2026-12-01", 5, 900, 50)
   _ = net_change(december_1)
-}
-
-// Reports this many steady days from 2026-01-01, which have to come to this total.
-pub fn expect_steady_total(days: Int, total: Str) {
-  first = Date { year: 2026, month: 1, day: 1 }
-  last = first.plus_days(days - 1) else panic("that's a date")
-  for date in first.through(last) { Peers.publish_steady_day("{date}") }
-
-  run = run_command("--meter BAT1 --from {first} --to {last}")
-  expect run.stderr == "" and run.exit_code == 0
-  expect run.stdout.contains("{total}  {days} of {days} days final")
 }

@@ -1,6 +1,5 @@
 // The scenes in which tests run the real main against fake servers, and the options that ask for
 // their days. Each scene begins on 2027-03-01 at 09:00 UTC.
-import time
 import server/scenarios { Peers, peer_address }
 import ../main
 import ./fake_servers
@@ -26,13 +25,6 @@ pub fn with_servers(scene: fn()) {
 pub const from_february_27 = "--meter BAT1 --from 2027-02-27"
 pub const february_27 = "--meter BAT1 --from 2027-02-27 --to 2027-02-27"
 pub const february_28 = "--meter BAT1 --from 2027-02-28 --to 2027-02-28"
-
-// The number of days decides how many requests are left to be refused together at the end.
-pub type Days = Int where 21 <= it <= 62
-
-pub fn last_days(days: Days) -> Text {
-  "--meter BAT1 --from {time.date(Clock.now() - 24h * (days - 1))}"
-}
 
 // The battery charges through the first half of the day, and discharges through the second.
 fn one_cycle() -> List<(Int, Int)> { List.filled(24, (0, 1200)) + List.filled(24, (1000, 0)) }

@@ -1,18 +1,40 @@
 // Requests that are tried again, and servers that are waited for.
+import time { Date }
 import server/scenarios { Behavior, FakeResponse, Peers, run_command, set_peer, set_peer_behavior }
 import ../main
 import ./closing_server { Closing }
 import ./fake_servers { Hiccups, Limit, Refusals, refusal }
-import ./runs {
-  changes_in, expect_failure, expect_steady_total, net_change, request_count, time_spent_asking,
-}
+import ./runs { changes_in, expect_failure, net_change, request_count }
 import ./scenes {
-  Days, december_1, february_27, february_28, from_february_27, last_days, publish_first_data,
-  server_settings, with_december_1, with_servers,
+  december_1, february_27, february_28, from_february_27, publish_first_data, server_settings,
+  with_december_1, with_servers,
 }
 
 with scenarios
 with Peers = fake_servers.Servers.new()
+
+// The number of days decides how many requests are left to be refused together at the end.
+type Days = Int where 21 <= it <= 62
+
+fn last_days(days: Days) -> Text {
+  "--meter BAT1 --from {time.date(Clock.now() - 24h * (days - 1))}"
+}
+
+// Reports this many steady days from 2026-01-01, which have to come to this total.
+fn expect_steady_total(days: Int, total: Str) {
+  first = Date { year: 2026, month: 1, day: 1 }
+  last = first.plus_days(days - 1) else panic("that's a date")
+  for date in first.through(last) { Peers.publish_steady_day("{date}") }
+
+  run = run_command("--meter BAT1 --from {first} --to {last}")
+  expect run.stderr == "" and run.exit_code == 0
+  expect run.stdout.contains("{total}  {days} of {days} days final")
+}
+
+fn time_spent_asking(peer: Str) -> Duration {
+  times = Peers.times_asked(peer)
+  times[times.size - 1] - times[0]
+}
 
 // ## Four attempts
 
