@@ -5,10 +5,16 @@ import web
 // five seconds over each in turn.
 const attempt_time = 50s
 
-pub fn send(server: web.Client, path: Url, request: web.Request) -> web.SendResult {
+// `may_be_stale` means that it failed, and a reused connection could be to blame.
+pub data Outcome { sent: web.SendResult, may_be_stale: Bool }
+
+pub fn Outcome.has_timed_out(self) -> Bool { @sent is :timed_out | :not_sent(:timed_out) }
+
+pub fn send(server: web.Client, path: Url, request: web.Request) -> Outcome {
   claim web.Http.send.calls.size <= 1
 
-  reuse: web.Reuse = if Reputations.of(server.site) is :abandons { :never } else { :always }
+  reputation = Reputations.of(server.site)
+  reuse: web.Reuse = if reputation is :abandons { :never } else { :always }
   network = web.Network { connect_timeout: attempt_time, reuse }
 
   // With no `retry`, the client itself moves to a new connection if a reused one closes in time.
@@ -20,14 +26,12 @@ pub fn send(server: web.Client, path: Url, request: web.Request) -> web.SendResu
     Reputations.set(server.site, :answers)
   }
 
-  sent
+  // There's no connection to reuse until the server has answered a request.
+  Outcome { may_be_stale: reputation is :answers and looks_abandoned(sent), sent }
 }
 
-// Whether the next request to this server could go on a connection that has been used.
-pub fn may_reuse(server: web.Client) -> Bool { Reputations.of(server.site) is :answers }
-
 // Whether this could come of a connection that the server had finished with.
-pub fn looks_abandoned(sent: web.SendResult) -> Bool {
+fn looks_abandoned(sent: web.SendResult) -> Bool {
   match sent {
     :response(response) => response.status == 408 and response.timing.reused_connection
     :lost(_) | :timed_out | :not_sent(:peer_closed | :timed_out) => true
