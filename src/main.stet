@@ -18,6 +18,7 @@ import ./inputs { Day }
 import ./market
 import ./market_time
 import ./meter { MeterId }
+import ./numbering { ReportNumber }
 import ./report
 import ./saved
 import ./snapshots
@@ -122,7 +123,7 @@ claim before dates_to_report(_, today) {
 const days_fetched_at_once = 4
 
 // It stays as text, since a number that's too large for any report isn't a wrong option.
-type ReportNumber = Text where is_above_zero(it), "must be a whole number above zero"
+type SinceDigits = Text where is_above_zero(it), "must be a whole number above zero"
 
 fn is_above_zero(number: Str) -> Bool {
   number.bytes.all(c => c.is_digit()) and number.bytes.any(c => c != '0')
@@ -131,14 +132,14 @@ fn is_above_zero(number: Str) -> Bool {
 // Prints a battery's daily earnings, and why they've changed since the last report. Set MARKET_URL
 // and METER_URL to the two servers' addresses.
 data Options {
-  meter: MeterId,        // the site's meter
-  from: Date,            // the first day, as YYYY-MM-DD
-  to: Date?,             // the last day (default: today)
-  folder: cli.File?,     // where each report's inputs are saved (default: data)
-  is_dry_run: Bool,      // print the report, but don't keep it or save its inputs
-  since: ReportNumber?,  // compare with kept report N, and keep and save nothing
-  has_detail: Bool,      // list the intervals behind the price and meter changes
-  is_brief: Bool,        // print just one line if nothing has changed
+  meter: MeterId,       // the site's meter
+  from: Date,           // the first day, as YYYY-MM-DD
+  to: Date?,            // the last day (default: today)
+  folder: cli.File?,    // where each report's inputs are saved (default: data)
+  is_dry_run: Bool,     // print the report, but don't keep it or save its inputs
+  since: SinceDigits?,  // compare with kept report N, and keep and save nothing
+  has_detail: Bool,     // list the intervals behind the price and meter changes
+  is_brief: Bool,       // print just one line if nothing has changed
 }
 
 Options is cli.Cli {
@@ -257,19 +258,16 @@ fn fetch_days(servers: Servers, meter_id: MeterId, dates: [Date]) -> Map<Date, D
   }
 }
 
-fn parse_report_number(digits: ReportNumber) -> Int {
-  digits.parse_digits(10)
+fn parse_report_number(digits: SinceDigits) -> ReportNumber {
+  numbering.parse(digits)
     else fail Failure { problem: :storage, message: "there's no report {digits}" }
 }
 
 // Returns the inputs as the report with this number left them, or else the latest.
-fn load_baseline(folder: Path, meter_id: MeterId, since: Int?) -> saved.History {
+fn load_baseline(folder: Path, meter_id: MeterId, since: ReportNumber?) -> saved.History {
   if since is some(number) {
     snapshots.load(folder, meter_id, number, archive.read_copy(folder, meter_id, number)) catch e {
-      fail Failure {
-        problem: :storage,
-        message: "can't compare with report {archive.label(number)}: {e}",
-      }
+      fail Failure { problem: :storage, message: "can't compare with report {number.label()}: {e}" }
     }
   } else {
     saved.load(folder, meter_id) catch e {
@@ -284,10 +282,9 @@ fn is_unchanged(shown: figures.Figures) -> Bool {
 }
 
 // Returns the report's number. The caller holds the folder's lock, so no other run can take it.
-fn keep_copy(folder: Path, meter_id: MeterId, text: Str) -> Int {
-  // A snapshot whose copy is gone still counts, since that may only have been archived.
-  last = max(archive.last_number(folder, meter_id), snapshots.last_number(folder, meter_id))
-  number = last.checked_add(1) else fail error.other("there's no number left for it")
+fn keep_copy(folder: Path, meter_id: MeterId, text: Str) -> ReportNumber {
+  number =
+    numbering.next(archive.last_number(folder, meter_id), snapshots.last_number(folder, meter_id))
   archive.keep(folder, meter_id, number, text)
   number
 }
@@ -309,7 +306,7 @@ fn run(options: Options) {
   claim before snapshots.load(from, meter_id, number, text) {
     meter_id == options.meter
       and (if options.folder is some(named) { from == named.path() })
-      and (options.since is some(digits) and digits.parse_digits(10) == number)
+      and (options.since is some(digits) and digits.parse_digits(10) == Int(number))
       and any archive.read_copy(kept_in, id, kept_as) returned kept {
         kept_in == from and id == meter_id and kept_as == number and kept == text
       }
@@ -325,7 +322,7 @@ fn run(options: Options) {
 
   // The headline names the report that was asked for, and there's detail just if that was.
   claim before report.text(_, _, named, listed) {
-    named == options.since?.parse_digits(10)
+    named.map(number => Int(number)) == options.since?.parse_digits(10)
       and (listed is not none) == options.has_detail
       and if listed is some(all) {
         any detail.compare(_, _) returned made { identical(all, made) }
@@ -337,7 +334,7 @@ fn run(options: Options) {
     options.is_brief
       and shown.difference == 0
       and meter_id == options.meter
-      and named == options.since?.parse_digits(10)
+      and named.map(number => Int(number)) == options.since?.parse_digits(10)
   }
 
   claim before report.text(_, shown, _, _) {

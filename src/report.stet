@@ -1,17 +1,17 @@
 // The text of a report. It does no arithmetic, since the claims on the figures wouldn't cover that.
 import unicode
-import ./archive
 import ./changes { Cause }
 import ./detail { DayDetail, IntervalRow, Section, Value }
 import ./earnings { Dollars }
 import ./figures { Amounts, CauseRow, Entry, Figures, Mwh }
 import ./inputs { Status }
 import ./market_time
+import ./numbering { ReportNumber }
 
 pub fn text(
   meter: Str,
   shown: Figures,
-  since: Int? = none,
+  since: ReportNumber? = none,
   details: List<DayDetail>? = none,
 ) -> Text {
   ending = if details is some(days) { "\n{detail_table(days)}" } else { "" }
@@ -26,14 +26,14 @@ pub fn text(
 }
 
 // What `--brief` prints in place of the whole text.
-pub fn no_change_line(meter: Str, shown: Figures, since: Int?) -> Text {
+pub fn no_change_line(meter: Str, shown: Figures, since: ReportNumber?) -> Text {
   (first, last) = (shown.entries[0].date, shown.entries[shown.entries.size - 1].date)
   totals = "earnings {shown.total.current.earnings.text().with_commas()}, {final_count(shown)}"
   "No change for {meter} from {first} to {last} since {baseline(since)}: {totals}\n"
 }
 
-fn baseline(since: Int?) -> Text {
-  since.map(number => "report {archive.label(number)}") else "these days were last reported"
+fn baseline(since: ReportNumber?) -> Text {
+  since.map(number => "report {number.label()}") else "these days were last reported"
 }
 
 fn final_count(shown: Figures) -> Text {

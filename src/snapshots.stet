@@ -10,10 +10,10 @@ import io
 import sha256
 import tasks
 import time { Date }
-import ./archive
 import ./hashed
 import ./inputs { Day }
 import ./meter { MeterId }
+import ./numbering { ReportNumber }
 import ./saved { History, Reported }
 
 type Hash = [u8; 32]
@@ -35,17 +35,15 @@ const extension = ".snapshot"
 
 fn home(folder: Path, meter: MeterId) -> Path { "{folder}/{meter}.snapshots" }
 
-fn file(snapshots: Path, number: Int) -> Path { "{snapshots}/{archive.label(number)}{extension}" }
-
 // Parts are beside the snapshots, so that saving one also syncs the names that a killed run left.
 fn part_file(snapshots: Path, hash: Hash) -> Path { "{snapshots}/{codec.hex(hash)}.part" }
 
-pub fn last_number(folder: Path, meter: MeterId) -> Int {
-  archive.highest_number_in(home(folder, meter), extension)
+pub fn last_number(folder: Path, meter: MeterId) -> ReportNumber {
+  numbering.last_in(home(folder, meter), extension)
 }
 
 // The caller holds the folder's lock.
-pub fn save(folder: Path, meter: MeterId, number: Int, report: Str, history: History) {
+pub fn save(folder: Path, meter: MeterId, number: ReportNumber, report: Str, history: History) {
   // It can't change another report's snapshot, since `save_new` refuses a name that's taken.
   claim never uses files except [io.make_folders, io.save_new, save_part]
 
@@ -61,8 +59,8 @@ pub fn save(folder: Path, meter: MeterId, number: Int, report: Str, history: His
   years = links
     .group_by(link => link.date.year)
     .map((_, days) => save_part(snapshots, bytes.encode(YearPart { days })))
-  snapshot = Snapshot { number, report: sha256.sha256(report), years }
-  io.save_new(file(snapshots, number), hashed.wrap(bytes.encode(snapshot)))
+  snapshot = Snapshot { number: Int(number), report: sha256.sha256(report), years }
+  io.save_new(numbering.file(snapshots, number, extension), hashed.wrap(bytes.encode(snapshot)))
 }
 
 // A part that's already there is compared, or its damage would spread to every new snapshot.
@@ -81,16 +79,16 @@ fn save_part(snapshots: Path, contents: [u8]) -> Hash {
 }
 
 // `report` is the text of the copy that has this number now.
-pub fn load(folder: Path, meter: MeterId, number: Int, report: [u8]) -> History {
+pub fn load(folder: Path, meter: MeterId, number: ReportNumber, report: [u8]) -> History {
   snapshots = home(folder, meter)
-  path = file(snapshots, number)
+  path = numbering.file(snapshots, number, extension)
   contents = io.read(path) catch io.Error { reason: :missing, .. } {
     fail error.other("its inputs weren't saved with it, or have been removed")
   }
 
   body = hashed.unwrap(contents) else fail damaged(path)
   snapshot = bytes.try_decode<Snapshot>(body) else fail damaged(path)
-  if snapshot.number != number or snapshot.report != sha256.sha256(report) {
+  if snapshot.number != Int(number) or snapshot.report != sha256.sha256(report) {
     fail error.other("its copy isn't the report that {path} was saved for")
   }
 

@@ -4,10 +4,12 @@ import ./samples { date, day_with, interval, settled_day }
 
 with Fs, Disk, FileInfo, FileControl = FakeDisk.new()
 
-fn save_as(number: Int, history: History) { save("data", "BAT1", number, "the text", history) }
+fn save_as(number: Int, history: History) {
+  save("data", "BAT1", ReportNumber(number), "the text", history)
+}
 
 fn loaded(number: Int) -> History? {
-  load("data", "BAT1", number, "the text") catch _ { none }
+  load("data", "BAT1", ReportNumber(number), "the text") catch _ { none }
 }
 
 fn day_number(count: Int) -> Date {

@@ -1,3 +1,5 @@
+const extension = ".txt"
+
 expect highest_number([], extension) == 0
 
 test "a name that no copy would have is ignored" {
@@ -11,6 +13,6 @@ test "numbers go on past six digits" {
 }
 
 test "the highest number is found among any others, in any order" (numbers: List<u32>) {
-  names = numbers.map(number => name_of(number, extension))
-  expect highest_number(names, extension) == (numbers.max() else 0)
+  names = numbers.map(number => name_of(ReportNumber(number), extension))
+  expect highest_number(names, extension) == ReportNumber(numbers.max() else 0)
 }
