@@ -1,21 +1,13 @@
 // battery-revenue --meter ID --from DATE [--to DATE] [--data FOLDER] [--dry-run]
 //                 [--since N] [--detail] [--brief]
-//
-// MARKET_URL and METER_URL say where the two servers are. METER_TOKEN is sent to the metering
-// server, if it's set.
 import cli
-import client
-import error
 import io
-import settings
-import tasks
-import time { Date }
-import web
 import ./archive
+import ./command_line { Options, SinceDigits, dates_to_report }
 import ./detail
+import ./failures { Failure }
+import ./fetching { configured_servers, fetch_days }
 import ./figures
-import ./inputs { Day }
-import ./market
 import ./market_time
 import ./meter { MeterId }
 import ./numbering { ReportNumber }
@@ -117,144 +109,6 @@ claim before saved.save(folder, meter_id, history) {
 claim before dates_to_report(_, today) {
   any Clock.now() returned now {
     if market_time.has_date(now) { market_time.is_during(today, now) }
-  }
-}
-
-const days_fetched_at_once = 4
-
-// It stays as text, since a number that's too large for any report isn't a wrong option.
-type SinceDigits = Text where is_above_zero(it), "must be a whole number above zero"
-
-fn is_above_zero(number: Str) -> Bool {
-  number.bytes.all(c => c.is_digit()) and number.bytes.any(c => c != '0')
-}
-
-// Prints a battery's daily earnings, and why they've changed since the last report. Set MARKET_URL
-// and METER_URL to the two servers' addresses.
-data Options {
-  meter: MeterId,       // the site's meter
-  from: Date,           // the first day, as YYYY-MM-DD
-  to: Date?,            // the last day (default: today)
-  folder: cli.File?,    // where each report's inputs are saved (default: data)
-  is_dry_run: Bool,     // print the report, but don't keep it or save its inputs
-  since: SinceDigits?,  // compare with kept report N, and keep and save nothing
-  has_detail: Bool,     // list the intervals behind the price and meter changes
-  is_brief: Bool,       // print just one line if nothing has changed
-}
-
-Options is cli.Cli {
-  meter as "--meter ID"
-  from as "--from DATE"
-  to as "--to DATE"
-  folder as "--data FOLDER"
-  is_dry_run as "--dry-run"
-  since as "--since N"
-  has_detail as "--detail"
-  is_brief as "--brief"
-}
-
-table Problem | exit_code: u8 {
-  server      | 1
-  usage       | 2
-  output      | 3
-  storage     | 4
-}
-
-data Failure { problem: Problem, message: LogLine }
-
-data Servers { market: web.Client, meter: web.Client }
-
-fn configured_servers() -> Servers {
-  market_url = settings.url("MARKET_URL") else fail error.other("MARKET_URL isn't set")
-  meter_url = settings.url("METER_URL") else fail error.other("METER_URL isn't set")
-  auth = if settings.has("METER_TOKEN") {
-    _ = web.origin_for_secrets(meter_url) catch _ {
-      fail error.other("METER_TOKEN needs METER_URL to be https, or on this machine")
-    }
-
-    web.bearer_from_env("METER_TOKEN", meter_url)
-  } else {
-    none
-  }
-
-  Servers {
-    market: web.Client { site: web.site(market_url) },
-    meter: web.Client { site: web.site(meter_url), auth },
-  }
-}
-
-fn dates_to_report(options: Options, today: Date) -> List<Date> {
-  claim succeeds == (market_time.first_date <= options.from <= (options.to else today) <= today)
-  claim if succeeds {
-    every date: Date {
-      result.has(date) == (options.from <= date <= (options.to else today))
-    }
-  }
-
-  // They're in order, with none repeated.
-  claim if succeeds {
-    every at, date in result { date.day_number() == options.from.day_number() + at }
-  }
-
-  last = options.to else today
-  if options.from < market_time.first_date {
-    fail error.other("--from is before {market_time.first_date}, when five-minute settlement began")
-  }
-
-  if options.from > today or last > today {
-    fail error.other("a report can't go past today, which is {today} in market time")
-  }
-
-  if options.from > last { fail error.other("--from is after --to") }
-
-  options.from.through(last)
-}
-
-fn fetch_day(servers: Servers, meter_id: MeterId, date: Date) -> Day {
-  // A day's prices and its readings are both for its own date.
-  claim if succeeds {
-    any market.fetch_prices(_, priced) returned prices {
-      any meter.fetch_readings(_, id, read_on) returned readings {
-        priced == date and read_on == date and id == meter_id and result == Day.of(prices, readings)
-      }
-    }
-  }
-
-  (prices, readings) = tasks.all(
-    () => market.fetch_prices(servers.market, date) catch e {
-      fail Failure { problem: :server, message: "can't get the prices for {date}: {e}" }
-    },
-    () => meter.fetch_readings(servers.meter, meter_id, date) catch e {
-      fail Failure { problem: :server, message: "can't get the readings for {date}: {e}" }
-    },
-  )
-  Day.of(prices, readings)
-}
-
-fn fetch_days(servers: Servers, meter_id: MeterId, dates: [Date]) -> Map<Date, Day> {
-  proved require dates.all_distinct(date => date)
-
-  // No date is left out, added or moved, and each has the day that was fetched for it.
-  claim if succeeds { result.keys() == dates }
-
-  claim if succeeds {
-    every date, day in result {
-      any fetch_day(_, id, asked) returned fetched {
-        id == meter_id and asked == date and fetched == day
-      }
-    }
-  }
-
-  // The first failure is reported once, so the client needn't log every attempt. An idle connection
-  // is closed before a request that timed out is sent again, in case the server is waiting on it.
-  with Http = client.new_pool(idle_timeout: 10s, quiet: true) {
-    fetched = tasks.map(
-      dates,
-      max_tasks: days_fetched_at_once,
-      date => (date, fetch_day(servers, meter_id, date)),
-    )
-    prove every at, pair in fetched { pair.0 == dates[at] }
-    Map.of(fetched, pair => pair)
   }
 }
 
