@@ -2,17 +2,19 @@
 //                 [--since N] [--detail] [--brief]
 import cli
 import io
+import time { Date }
 import ./archive
 import ./command_line { Options, SinceDigits, dates_to_report }
 import ./detail
 import ./failures { Failure }
-import ./fetching { configured_servers, fetch_days }
+import ./fetching { Servers, configured_servers, fetch_days }
 import ./figures
+import ./inputs { Day }
 import ./market_time
 import ./meter { MeterId }
 import ./numbering { ReportNumber }
 import ./report
-import ./saved
+import ./saved { History }
 import ./snapshots
 
 // A revision is never saved as reported until the report has been printed in full, and the same
@@ -112,13 +114,8 @@ claim before dates_to_report(_, today) {
   }
 }
 
-fn parse_report_number(digits: SinceDigits) -> ReportNumber {
-  numbering.parse(digits)
-    else fail Failure { problem: :storage, message: "there's no report {digits}" }
-}
-
 // Returns the inputs as the report with this number left them, or else the latest.
-fn load_baseline(folder: Path, meter_id: MeterId, since: ReportNumber?) -> saved.History {
+fn load_baseline(folder: Path, meter_id: MeterId, since: ReportNumber?) -> History {
   if since is some(number) {
     snapshots.load(folder, meter_id, number, archive.read_copy(folder, meter_id, number)) catch e {
       fail Failure { problem: :storage, message: "can't compare with report {number.label()}: {e}" }
@@ -133,14 +130,6 @@ fn load_baseline(folder: Path, meter_id: MeterId, since: ReportNumber?) -> saved
 // Revisions can cancel out, so the headline alone doesn't say.
 fn is_unchanged(shown: figures.Figures) -> Bool {
   shown.difference == 0 and not shown.lists_any_day()
-}
-
-// Returns the report's number. The caller holds the folder's lock, so no other run can take it.
-fn keep_copy(folder: Path, meter_id: MeterId, text: Str) -> ReportNumber {
-  number =
-    numbering.next(archive.last_number(folder, meter_id), snapshots.last_number(folder, meter_id))
-  archive.keep(folder, meter_id, number, text)
-  number
 }
 
 fn run(options: Options) {
@@ -202,50 +191,82 @@ fn run(options: Options) {
   }
 
   today = market_time.date_at(Clock.now())
-  (dates, servers) = (dates_to_report(options, today), configured_servers()) catch e {
-    fail Failure { problem: :usage, message: "{e}" }
-  }
-
-  since = options.since.map(digits => parse_report_number(digits))
+  (dates, servers) = check_usage(options, today)
+  since = options.since.map(digits => parse_since(digits))
+  folder: Path = options.folder?.path() else "data"
   is_read_only = options.is_dry_run or since is not none
 
   // The lock is held while fetching too, or a slow run could save older inputs over newer ones.
-  folder: Path = options.folder?.path() else "data"
-  _lock = if is_read_only {
-    none
-  } else {
-    saved.lock(folder) catch e {
-      fail Failure { problem: :storage, message: "can't lock the saved inputs: {e}" }
-    }
-  }
-
+  _lock = if is_read_only { none } else { wait_for_turn(folder) }
   var history = load_baseline(folder, options.meter, since)
   days = fetch_days(servers, options.meter, dates)
+
+  text = make_report(options, since, history, days)
+  print_report(text)
+  if is_read_only { return }
+
+  number = keep_copy(folder, options.meter, text)
+  history.record(days, today)
+  save_inputs(folder, options.meter, number, text, history)
+}
+
+fn check_usage(options: Options, today: Date) -> (List<Date>, Servers) {
+  (dates_to_report(options, today), configured_servers()) catch e {
+    fail Failure { problem: :usage, message: "{e}" }
+  }
+}
+
+fn parse_since(digits: SinceDigits) -> ReportNumber {
+  numbering.parse(digits)
+    else fail Failure { problem: :storage, message: "there's no report {digits}" }
+}
+
+fn wait_for_turn(folder: Path) -> io.Lock {
+  saved.lock(folder) catch e {
+    fail Failure { problem: :storage, message: "can't lock the saved inputs: {e}" }
+  }
+}
+
+fn make_report(
+  options: Options,
+  since: ReportNumber?,
+  history: History,
+  days: Map<Date, Day>,
+) -> Text {
   shown = figures.compare(history, days)
-  text = if options.is_brief and is_unchanged(shown) {
-    report.no_change_line(options.meter, shown, since)
-  } else {
-    details = if options.has_detail { detail.compare(history, days) } else { none }
-    report.text(options.meter, shown, since, details)
+  if options.is_brief and is_unchanged(shown) {
+    return report.no_change_line(options.meter, shown, since)
   }
 
+  details = if options.has_detail { detail.compare(history, days) } else { none }
+  report.text(options.meter, shown, since, details)
+}
+
+fn print_report(text: Str) {
   io.write_stdout(text) catch e {
     fail Failure { problem: :output, message: "the report wasn't printed in full: {e}" }
   }
+}
 
-  if is_read_only { return }
-
-  number = keep_copy(folder, options.meter, text) catch e {
+// The caller holds the folder's lock, so no other run can take the same number.
+fn keep_copy(folder: Path, meter_id: MeterId, text: Str) -> ReportNumber {
+  {
+    number =
+      numbering.next(archive.last_number(folder, meter_id), snapshots.last_number(folder, meter_id))
+    archive.keep(folder, meter_id, number, text)
+    number
+  } catch e {
     fail Failure {
       problem: :storage,
       message: "can't keep a copy of the report, so the next report may repeat these changes: {e}",
     }
   }
+}
 
-  history.record(days, today)
+fn save_inputs(folder: Path, meter_id: MeterId, number: ReportNumber, text: Str, history: History) {
   {
-    snapshots.save(folder, options.meter, number, text, history)
-    saved.save(folder, options.meter, history)
+    snapshots.save(folder, meter_id, number, text, history)
+    saved.save(folder, meter_id, history)
   } catch e {
     fail Failure {
       problem: :storage,
