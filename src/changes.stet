@@ -4,8 +4,8 @@
 // their new prices, then their new readings, and then the other intervals are brought in. A cause's
 // effect is the difference between the rounded earnings on either side of its step. So the effects
 // add up with no cent left over, which they wouldn't if each were rounded by itself.
-import ./earnings { Direction, Earnings, day_worth, exact_per_cent, nearest_cent, worth }
-import ./inputs { Day, Energy, Interval, Rate, intervals_per_day }
+import ./earnings { Direction, Earnings, day_worth, exact_per_cent, worth }
+import ./inputs { Day, Interval, intervals_per_day }
 
 pub type Cause = prices | meter | new_data
 

@@ -1,5 +1,5 @@
 // What a day's energy earned. The arithmetic is exact, and each direction is rounded once a day.
-import ./inputs { Day, Energy, Interval, Rate, Reading, units_per_wh }
+import ./inputs { Day, Interval, Rate, units_per_wh }
 
 pub type Dollars = Decimal(2)
 

@@ -106,8 +106,14 @@ pub type Entry {
 spec fn is_entry_for(entry: Entry, date: Date, previous: Reported?, day: Day) -> Bool {
   entry.date == date
     and entry.status == day.status()
-    and is_nearest_kwh(entry.discharged, day.intervals.sum(at => at.reading?.discharged else 0))
-    and is_nearest_kwh(entry.charged, day.intervals.sum(at => at.reading?.charged else 0))
+    and is_nearest_kwh(
+      entry.discharged,
+      day.intervals.sum(interval => interval.reading?.discharged else 0),
+    )
+    and is_nearest_kwh(
+      entry.charged,
+      day.intervals.sum(interval => interval.reading?.charged else 0),
+    )
     and entry.revision == changes.explain(previous?.day else Day.empty(), day)
     and is_fair_listing(entry.listing, previous, day)
     and entry.is_listed() == has_news(previous, day)

@@ -50,7 +50,7 @@ pub data Gaps {
   estimated_readings: Int = 0,
 }
 
-pub type Status = final | provisional(Gaps)
+pub type Status = final | not_final(Gaps)
 
 pub fn Day.status(self) -> Status {
   // A day is final exactly when every interval has both a final price and an actual reading.
@@ -62,13 +62,15 @@ pub fn Day.status(self) -> Status {
   }
 
   gaps = Gaps {
-    missing_prices: @intervals.count(at => at.price is none),
-    provisional_prices: @intervals.count(at => at.price is some(price) and not price.is_final),
-    missing_readings: @intervals.count(at => at.reading is none),
+    missing_prices: @intervals.count(interval => interval.price is none),
+    provisional_prices: @intervals.count(
+      interval => interval.price is some(price) and not price.is_final
+    ),
+    missing_readings: @intervals.count(interval => interval.reading is none),
     estimated_readings: @intervals.count(
-      at => at.reading is some(reading) and not reading.is_actual
+      interval => interval.reading is some(reading) and not reading.is_actual
     ),
   }
 
-  if gaps == Gaps {} { :final } else { :provisional(gaps) }
+  if gaps == Gaps {} { :final } else { :not_final(gaps) }
 }

@@ -4,7 +4,7 @@ test "a day with every final price and actual reading is final" {
   expect samples.settled_day().status() == :final
 }
 
-test "one unsettled interval, anywhere in the day, keeps it provisional" {
+test "one unsettled interval, anywhere in the day, keeps it from being final" {
   at = each(0, 143, 287)
   settled = samples.interval(50, 1, 0)
   provisional = Price { rate: 50, is_final: false }
@@ -18,9 +18,9 @@ test "one unsettled interval, anywhere in the day, keeps it provisional" {
 
   var day = samples.settled_day()
   day.intervals[at] = interval
-  expect day.status() == :provisional(gaps)
+  expect day.status() == :not_final(gaps)
 }
 
 test "a day with no data isn't final" {
-  expect Day.empty().status() == :provisional(Gaps { missing_prices: 288, missing_readings: 288 })
+  expect Day.empty().status() == :not_final(Gaps { missing_prices: 288, missing_readings: 288 })
 }

@@ -164,12 +164,12 @@ fn signed(amount: Dollars) -> Text {
 }
 
 table finality(status: Status) -> Str {
-  :final          => "final"
-  :provisional(_) => "not final"
+  :final        => "final"
+  :not_final(_) => "not final"
 }
 
 fn describe(status: Status) -> Text {
-  :provisional(gaps) = status else return finality(status)
+  :not_final(gaps) = status else return finality(status)
   reasons: List<(Int, Str, Str)> = [
     (gaps.missing_prices, "price", "missing"),
     (gaps.provisional_prices, "price", "provisional"),
