@@ -3,17 +3,13 @@
 # with random data that's revised in between. Both reports are compared with a plain model, and so
 # is the detail of what has changed since the first. A last run finds no change, and is one line.
 import datetime as dt
-import http.server
 import itertools
-import json
-import os
 import random
 import re
-import subprocess
-import threading
-import urllib.parse
 from decimal import Decimal
 from fractions import Fraction
+
+import harness
 
 MARKET = dt.timezone(dt.timedelta(hours=10))
 FIRST, LAST = dt.date(2021, 10, 1), dt.date(2026, 12, 31)
@@ -72,38 +68,17 @@ def editions_reply(date):
     def label(slot):
         return market_time(date, slot * 5 + 5).strftime("%Y/%m/%d %H:%M:%S")
 
-    return {"editions": [
+    return harness.json_reply({"editions": [
         {"edition": number, "status": status,
          "prices": [{"interval_end": label(slot), "price": price / 10**5} for slot, price in prices.items()]}
-        for number, status, prices in served[date][0]]}
+        for number, status, prices in served[date][0]]})
 
 
 def readings_reply(date):
-    return {"readings": [
+    return harness.json_reply({"readings": [
         {"start": adelaide_label(market_time(date, start)), "minutes": minutes,
          "export_kwh": out / 1000, "import_kwh": into / 1000, "quality": quality}
-        for rows in served[date][1].values() for start, minutes, out, into, quality in rows]}
-
-
-class Servers(http.server.BaseHTTPRequestHandler):
-    protocol_version = "HTTP/1.1"
-    disable_nagle_algorithm = True
-
-    def do_GET(self):
-        url = urllib.parse.urlparse(self.path)
-        if url.path == "/meters/BAT1/readings":
-            # A market day ends at 14:00 UTC on its own date.
-            reply = readings_reply(dt.date.fromisoformat(urllib.parse.parse_qs(url.query)["to"][0][:10]))
-        else:
-            reply = editions_reply(dt.date.fromisoformat(url.path.removeprefix("/regions/SA1/prices/")))
-        body = json.dumps(reply).encode()
-        self.send_response(200)
-        self.send_header("Content-Length", str(len(body)))
-        self.end_headers()
-        self.wfile.write(body)
-
-    def log_message(self, *_):
-        pass
+        for rows in served[date][1].values() for start, minutes, out, into, quality in rows]})
 
 
 # ## The model. It holds power, in Wh an hour, and sales are positive.
@@ -263,23 +238,14 @@ def check_line(text, current):
                     f"earnings {Decimal(cents).scaleb(-2):,.2f}, {final_days:,} of {len(DATES):,} days final\n"), text
 
 
-def run(*options):
-    url = f"http://127.0.0.1:{server.server_port}"
-    command = [os.environ["PROGRAM"], "--meter", "BAT1", "--from", str(FIRST), "--to", str(LAST), *options]
-    variables = {**os.environ, "MARKET_URL": url, "METER_URL": url}
-    return subprocess.run(command, env=variables, check=True, stdout=subprocess.PIPE).stdout
-
-
 def run_report(copy_name, *options):
-    printed = run(*options)
+    printed = harness.report(FIRST, LAST, *options)
     with open(f"data/BAT1.reports/{copy_name}", "rb") as kept:
-        assert kept.read() == printed
-    return printed.decode()
+        assert kept.read() == printed.encode()
+    return printed
 
 
-http.server.ThreadingHTTPServer.request_queue_size = 64
-server = http.server.ThreadingHTTPServer(("127.0.0.1", int(os.environ["PORT"])), Servers)
-threading.Thread(target=server.serve_forever, daemon=True).start()
+harness.Server(editions_reply, readings_reply).start()
 rng = random.Random(1)
 
 served = {date: first_data(rng) for date in DATES}
@@ -290,5 +256,5 @@ served = {date: revised(rng, *served[date]) for date in DATES}
 second = [model_day(*served[date]) for date in DATES]
 second_report = run_report("000002.txt")
 check_report(second_report, first, second)
-check_detail(run("--since", "1", "--detail").decode(), second_report, first, second)
+check_detail(harness.report(FIRST, LAST, "--since", "1", "--detail"), second_report, first, second)
 check_line(run_report("000003.txt", "--brief", "--detail"), second)
