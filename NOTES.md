@@ -48,7 +48,7 @@ These are the ones that neither SPEC.md nor README.md gives.
 - A run that's stopped between printing and saving leaves the next report to explain the same changes again. So two copies may explain the same change. `--since` may refuse the stopped report, and never counts it among those that came before a later one.
 - `--since N` needs all of N's inputs, even for days that aren't asked for. Damage to them doesn't stop an ordinary run, whose own report can be named. Removing or editing a copy doesn't affect any other report, and the days that it had still count as reported for later ones.
 - A report's number may outgrow six digits, so 1000000.txt and 1000000.snapshot count. 12.txt, 0000012.txt and a number of 2^63 or more are other names.
-- Runs on one machine that save in the same folder take turns. On a network disk, runs on different machines may not.
+- On a network disk, runs on different machines may not take turns.
 
 ### Options
 - A meter's id is letters, digits, - and _.
